@@ -1,0 +1,15 @@
+# Notes
+
+## Open questions about the spec
+- **How small is a "small" schedule?** A check tries up to 2^32 inputs, which is a sort of 32 items, and refuses a schedule that has more. The caller can change that limit.
+- **What is "every input of zeros and ones" for a merge?** It's taken to be every one whose two runs are each in order, since a merge promises nothing for the others.
+- **Which steps "cannot affect the wanted outputs"?** Those that no chain of later steps links to a wanted output. A linked step stays even if it could never swap, so a trimmed schedule isn't always the shortest there is. The median of nine takes 22 steps, where the best known takes 19.
+
+## Rules that must always hold
+1. A schedule that the package builds puts the right item at every output that I asked for.
+2. The positions compared never depend on my values.
+3. Applying a schedule never loses or repeats one of my items.
+4. No position appears twice in a round, and the rounds give the same result as the steps.
+5. Trimming leaves every output that I asked for unchanged.
+6. A schedule that fails its check comes with an input that it really gets wrong.
+7. A schedule that passes its check gets no input wrong.
