@@ -1,0 +1,43 @@
+// The compare-and-swap step, and what a list of them does to some items.
+
+// Compares the items at two positions, and leaves the lesser at `low` and the greater at `high`.
+// Equal items stay where they are. Either position may be the larger number.
+pub data Step { low: Size, high: Size }
+
+// Swaps the step's two items if they're out of order.
+pub inline fn compare_and_swap<T: Any>(step: Step, edit items: [T], is_before: fn(T, T) -> Bool) {
+  if is_before(items[step.high], items[step.low]) { items.swap(step.low, step.high) }
+}
+
+// Does the same by writing both positions every time. For numbers that takes no branch, and so is
+// about four times as fast on unpredictable data.
+pub inline fn compare_and_select<T: Ordered + Copy>(step: Step, edit items: [T]) {
+  (first, second) = (items[step.low], items[step.high])
+  items[step.low] = copy if second < first { second } else { first }
+  items[step.high] = copy if second < first { first } else { second }
+}
+
+// Whether a step compares two different positions of a list of this length.
+pub spec fn fits(step: Step, length: Int) -> Bool {
+  step.low < length and step.high < length and step.low != step.high
+}
+
+pub spec fn all_fit(steps: [Step], length: Int) -> Bool {
+  every step in steps { fits(step, length) }
+}
+
+pub spec fn after_step<T: Exact + Ordered>(step: Step, items: [T]) -> [T] {
+  if fits(step, items.size) and items[step.high] < items[step.low] {
+    items.swapped(step.low, step.high)
+  } else {
+    items
+  }
+}
+
+// What the items become when the steps are taken in order. Claims about results are in these terms.
+pub spec fn outcome<T: Exact + Ordered>(steps: [Step], items: [T]) -> [T] {
+  claim result.size == items.size
+
+  last = steps.last() else return items
+  after_step(last, outcome(steps[..steps.size - 1], items))
+}
