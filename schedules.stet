@@ -2,6 +2,7 @@
 
 pub module
 
+import ./batcher
 import ./steps { all_fit, compare_and_select, compare_and_swap, outcome }
 
 pub type Step = steps.Step
@@ -19,6 +20,17 @@ pub fn Job.length(self) -> Size {
 
 pub type Schedule { pub readonly job: Job, pub readonly steps: List<Step> }
   claim all_fit(@steps, @job.length())
+
+// Builds a schedule that sorts this many items.
+pub fn sorting(length: Size) -> Schedule {
+  Schedule { job: :sort(length), steps: batcher.sort_steps(0, length) }
+}
+
+// Builds a schedule that merges a sorted run of `first` items with the sorted run of `second` items
+// that follows it.
+pub fn merging(first: Size, second: Size) -> Schedule {
+  Schedule { job: :merge(first, second), steps: batcher.merge_steps(0, first, first + second) }
+}
 
 // The step at this index names one position twice, or one that the job doesn't have.
 pub data InvalidStep { index: Size, step: Step, length: Size }

@@ -53,3 +53,27 @@ test "the wrong number of items is refused, and they're left as they were" {
   expect sort_of_three().apply_with(edit items, (a, b) => a < b) fails WrongLength { .. }
   expect items == given
 }
+
+test "a sorting schedule agrees with the standard sort" (given: List<Int>) {
+  var items = copy given
+  sorting(items.size).apply(edit items)
+  expect items == given.sorted()
+}
+
+test "a merging schedule agrees with the standard sort" (first: List<Int>, second: List<Int>) {
+  var items = first.sorted() + second.sorted()
+  merging(first.size, second.size).apply(edit items)
+  expect items == (first + second).sorted()
+}
+
+test "sorts take as many steps as Knuth gives for Batcher's method" {
+  expect List.filled_by(17, length => sorting(length).steps.size)
+    == [0, 0, 1, 3, 5, 9, 12, 16, 19, 26, 31, 37, 41, 48, 53, 59, 63]
+  expect sorting(1024).steps.size == 24_063
+}
+
+test "merges take as many steps as Knuth gives for Batcher's method" {
+  expect List.filled_by(10, length => merging(length, length).steps.size)
+    == [0, 1, 3, 6, 9, 13, 17, 21, 25, 30]
+  expect merging(0, 5).steps.is_empty() and merging(5, 0).steps.is_empty()
+}
