@@ -4,6 +4,7 @@ pub module
 
 import ./batcher
 import ./steps { all_fit, compare_and_select, compare_and_swap, outcome }
+import ./trim
 
 pub type Step = steps.Step
 
@@ -18,18 +19,38 @@ pub fn Job.length(self) -> Size {
   }
 }
 
-pub type Schedule { pub readonly job: Job, pub readonly steps: List<Step> }
+pub type Schedule {
+  pub readonly job: Job,
+  pub readonly steps: List<Step>,
+
+  // The positions, in rising order, that are meant to end up with the item that a full sort would
+  // put there. The other positions get the other items, in no useful order.
+  pub readonly outputs: List<Int>,
+}
   claim all_fit(@steps, @job.length())
+  claim every position in @outputs { 0 <= position < @job.length() }
+
+fn Schedule.untrimmed(job: Job, take steps: List<Step>) -> Schedule {
+  proved require all_fit(steps, job.length())
+
+  Schedule { job, steps, outputs: List.filled_by(job.length(), position => position) }
+}
 
 // Builds a schedule that sorts this many items.
 pub fn sorting(length: Size) -> Schedule {
-  Schedule { job: :sort(length), steps: batcher.sort_steps(0, length) }
+  Schedule.untrimmed(:sort(length), batcher.sort_steps(0, length))
 }
 
 // Builds a schedule that merges a sorted run of `first` items with the sorted run of `second` items
 // that follows it.
 pub fn merging(first: Size, second: Size) -> Schedule {
-  Schedule { job: :merge(first, second), steps: batcher.merge_steps(0, first, first + second) }
+  Schedule.untrimmed(:merge(first, second), batcher.merge_steps(0, first, first + second))
+}
+
+// Builds a schedule that leaves the item of each of these ranks at that position, where rank 0 is
+// the least. So `selecting(9, [4])` leaves the median of nine items at position 4.
+pub fn selecting(length: Size, ranks: [Int]) -> Schedule fails NotAnOutput {
+  sorting(length).trimmed(ranks)
 }
 
 // The step at this index names one position twice, or one that the job doesn't have.
@@ -54,11 +75,41 @@ pub fn Schedule.of(job: Job, take steps: List<Step>) -> Schedule fails InvalidSt
     }
   }
 
-  Schedule { job, steps }
+  Schedule.untrimmed(job, steps)
 }
 
 // The number of items that the schedule takes.
 pub fn Schedule.length(self) -> Size { @job.length() }
+
+// The position is out of range, or an earlier trim has already given it up.
+pub data NotAnOutput { position: Int }
+
+NotAnOutput is Shown {
+  fn text(self) -> Text { "position {@position} isn't one of the schedule's outputs" }
+}
+
+// Returns a schedule with just the wanted outputs, and without the steps that can't affect them.
+// They may be listed in any order, and more than once.
+pub fn Schedule.trimmed(self, wanted: [Int]) -> Schedule fails NotAnOutput {
+  is_output = marks(@outputs, @length())
+  for position in wanted {
+    if is_output.get(position) != true { fail NotAnOutput { position } }
+  }
+
+  is_wanted = marks(wanted, @length())
+  Schedule {
+    job: @job,
+    steps: trim.needed_steps(@steps, is_wanted),
+    outputs: @outputs.filter(position => is_wanted[position]),
+  }
+}
+
+// Returns whether each position below the length is one of these.
+fn marks(positions: [Int], length: Size) -> List<Bool> {
+  var is_marked = List.filled(length, false)
+  for position in positions { is_marked[position] = true }
+  is_marked
+}
 
 // A schedule was given more or fewer items than it takes.
 pub data WrongLength { expected: Size, actual: Size }

@@ -77,3 +77,85 @@ test "merges take as many steps as Knuth gives for Batcher's method" {
     == [0, 1, 3, 6, 9, 13, 17, 21, 25, 30]
   expect merging(0, 5).steps.is_empty() and merging(5, 0).steps.is_empty()
 }
+
+test "the median of nine takes 22 of the sort's 26 steps" (given: [Int; 9]) {
+  median = selecting(9, [4])
+  expect median.steps.size == 22 and median.outputs == [4]
+
+  var items = given
+  median.apply(edit items)
+  expect items[4] == given.sorted()[4]
+}
+
+test "the least item takes one step for each of the others" {
+  length = each(1..40)
+  expect selecting(length, [0]).steps.size == length - 1
+}
+
+// At other lengths Batcher's sort isn't symmetrical, and more steps lead to its last position.
+test "so does the greatest, if the length is a power of two" {
+  length = each(1, 2, 4, 8, 16, 32)
+  expect selecting(length, [length - 1]).steps.size == length - 1
+}
+
+test "wanted outputs may be in any order, repeated, all or none" {
+  expect selecting(5, [3, 0, 3]).outputs == [0, 3]
+  expect selecting(5, [4, 3, 2, 1, 0]).steps == sorting(5).steps
+  expect selecting(5, []).steps.is_empty() and selecting(0, []).outputs.is_empty()
+}
+
+test "a rank that's out of range is refused" {
+  rank = each(-1, 9, Int.min_value(), Int.max_value())
+  expect selecting(9, [4, rank]) fails NotAnOutput { position: rank }
+}
+
+test "an output that was trimmed away can't be asked for again" {
+  expect selecting(9, [3, 4]).trimmed([4]).steps == selecting(9, [4]).steps
+  expect selecting(9, [4]).trimmed([3]) fails NotAnOutput { position: 3 }
+}
+
+// Generated schedules have few positions, so that their steps often overlap.
+const few = 7
+
+type Position = Int where 0 <= it < few
+
+// Makes a schedule of whichever pairs are valid steps. It seldom does its job.
+fn arbitrary(job: Job, pairs: [(Position, Position)]) -> Schedule {
+  steps = pairs.map(((low, high)) => Step { low, high })
+  Schedule.of(job, steps.filter(s => s.low != s.high and max(s.low, s.high) < job.length()))
+}
+
+test "trimming any steps leaves the wanted outputs unchanged" (
+  pairs: List<(Position, Position)>,
+  wanted: List<Position>,
+  given: [Int; few],
+) {
+  whole = arbitrary(:sort(few), pairs)
+  var expected = given, actual = given
+  whole.apply(edit expected)
+  whole.trimmed(wanted.map(position => Int(position))).apply(edit actual)
+  expect wanted.all(position => actual[position] == expected[position])
+}
+
+// Follows a step's two items forward, to every position that they could reach.
+fn can_affect(steps: [Step], index: Size, output: Int) -> Bool {
+  var reached = Set.of([steps[index].low, steps[index].high])
+  for step in steps[index..] {
+    if reached.has(step.low) or reached.has(step.high) { reached.extend([step.low, step.high]) }
+  }
+
+  reached.has(output)
+}
+
+test "trimming keeps just the steps that can affect an output" (
+  pairs: List<(Position, Position)>,
+  wanted: [Position; 2],
+) {
+  whole = arbitrary(:sort(few), pairs)
+  var expected = List<Step>()
+  for index, step in whole.steps {
+    if wanted.any(output => can_affect(whole.steps, index, output)) { expected.push(step) }
+  }
+
+  expect whole.trimmed([wanted[0], wanted[1]]).steps == expected
+}
