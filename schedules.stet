@@ -3,6 +3,7 @@
 pub module
 
 import ./batcher
+import ./rounds
 import ./steps { all_fit, compare_and_select, compare_and_swap, outcome }
 import ./trim
 
@@ -80,6 +81,17 @@ pub fn Schedule.of(job: Job, take steps: List<Step>) -> Schedule fails InvalidSt
 
 // The number of items that the schedule takes.
 pub fn Schedule.length(self) -> Size { @job.length() }
+
+// Groups the steps into as few rounds as their order allows. No position appears twice in a round,
+// so a round's steps can be taken in any order, or all at once. Each call does the grouping again.
+pub fn Schedule.rounds(self) -> List<List<Step>> { rounds.group(@steps, @length()) }
+
+// A schedule prints as a line for each round, with each step as low:high.
+Schedule is Shown {
+  fn text(self) -> Text {
+    @rounds().map(round => round.map(step => "{step.low}:{step.high}").join(" ")).join("\n")
+  }
+}
 
 // The position is out of range, or an earlier trim has already given it up.
 pub data NotAnOutput { position: Int }

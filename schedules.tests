@@ -159,3 +159,42 @@ test "trimming keeps just the steps that can affect an output" (
 
   expect whole.trimmed([wanted[0], wanted[1]]).steps == expected
 }
+
+test "a schedule prints a round on each line" {
+  expect "{sorting(4)}" == "0:1 2:3\n0:2 1:3\n1:2"
+  expect "{sorting(1)}" == ""
+}
+
+test "sorting 2^k items takes k(k + 1)/2 rounds, and merging two halves takes k" {
+  k = each(1..=8)
+  expect sorting(1 << k).rounds().size == k * (k + 1) / 2
+  expect merging(1 << (k - 1), 1 << (k - 1)).rounds().size == k
+}
+
+fn uses_position(step: Step, position: Int) -> Bool {
+  step.low == position or step.high == position
+}
+
+test "rounds share no position, and keep each position's steps in order" (
+  pairs: List<(Position, Position)>,
+) {
+  schedule = arbitrary(:sort(few), pairs)
+  grouped = schedule.rounds()
+  for position in 0..few {
+    expect grouped.all(round => round.count(step => uses_position(step, position)) <= 1)
+    expect grouped.flat_map(round => round.filter(step => uses_position(step, position)))
+      == schedule.steps.filter(step => uses_position(step, position))
+  }
+}
+
+test "no round is empty, and no step could be in an earlier one" (
+  pairs: List<(Position, Position)>,
+) {
+  grouped = arbitrary(:sort(few), pairs).rounds()
+  expect grouped.all(round => not round.is_empty())
+  for index in 1..grouped.size {
+    for step in grouped[index] {
+      expect grouped[index - 1].any(s => uses_position(s, step.low) or uses_position(s, step.high))
+    }
+  }
+}
