@@ -6,6 +6,7 @@ import ./batcher
 import ./rounds
 import ./steps { all_fit, compare_and_select, compare_and_swap, outcome }
 import ./trim
+import ./zero_one
 
 pub type Step = steps.Step
 
@@ -165,4 +166,56 @@ pub fn Schedule.apply_with<T: Any>(self, edit items: [T], is_before: fn(T, T) ->
 
   @require_length(items.size)
   for step in @steps { compare_and_swap(step, edit items, is_before) }
+}
+
+// A schedule turned this input of zeros and ones into this output, which is wrong at this position.
+pub data Counterexample { input: List<u8>, output: List<u8>, position: Int }
+
+Counterexample is Shown {
+  fn text(self) -> Text {
+    "{digits(@input)} becomes {digits(@output)}, which is wrong at position {@position}"
+  }
+}
+
+fn digits(items: [u8]) -> Text { items.map(item => "{item}").join("") }
+
+// Checking the schedule would take more work than this.
+pub data TooLarge { max_work: Int }
+
+TooLarge is Shown {
+  fn text(self) -> Text {
+    "checking the schedule would exceed max_work, which is {@max_work}"
+  }
+}
+
+// This is enough to check a sort of 32 items, which takes about ten seconds.
+pub const default_max_work = 1_000_000_000_000
+
+// Tries every input of zeros and ones that the job allows, and fails if an output is ever wrong. A
+// schedule that gets all of those right gets any items right.
+//
+// The work is the number of inputs, times the number of steps and positions. It more than doubles
+// with each item of a sort, so a check that would take more than `max_work` isn't started.
+pub fn Schedule.check(self, max_work: Int = default_max_work) fails Counterexample | TooLarge {
+  if not (@work_to_check() is some(work) and work <= max_work) { fail TooLarge { max_work } }
+
+  found = match @job {
+    :sort(length) => zero_one.find_sorting_mistake(@steps, @outputs, length)
+    :merge(first, second) => zero_one.find_merging_mistake(@steps, @outputs, first, second)
+  }
+
+  mistake = found else return
+  var output = copy mistake.input
+  @apply(edit output) catch _ { panic("the input was made with the schedule's length") }
+  fail Counterexample { input: mistake.input, output, position: mistake.position }
+}
+
+// Returns none if that's too much for an Int.
+fn Schedule.work_to_check(self) -> Int? {
+  inputs = match @job {
+    :sort(length) => if length < 63 { 1 << length } else { return none }
+    :merge(first, second) => try (first + 1).checked_mul(second + 1)
+  }
+
+  inputs.checked_mul(@steps.size + @length())
 }

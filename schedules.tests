@@ -198,3 +198,126 @@ test "no round is empty, and no step could be in an earlier one" (
     }
   }
 }
+
+test "built sorts and selections pass their check" {
+  length = each(0..=14)
+  expect sorting(length).check() succeeds
+  for rank in 0..length { expect selecting(length, [rank]).check() succeeds }
+}
+
+test "built merges pass their check" {
+  first = each(0..=12)
+  for second in 0..=12 { expect merging(first, second).check() succeeds }
+}
+
+test "a check reports an input that's sorted wrongly" {
+  one_pass = Schedule.of(:sort(3), steps_of([(0, 1), (1, 2)]))
+  one_pass.check() catch e {
+    expect "{e}" == "110 becomes 101, which is wrong at position 0"
+    expect one_pass.trimmed([2]).check() succeeds
+    return
+  }
+
+  expect false
+}
+
+test "steps that merge aren't taken to sort" {
+  expect Schedule.of(:sort(8), merging(4, 4).steps).check() fails Counterexample { .. }
+  expect Schedule.of(:merge(3, 5), merging(4, 4).steps).check() fails Counterexample { .. }
+}
+
+test "a check that's too much work is refused, whatever the limit" {
+  expect sorting(4).check(max_work: 16 * (5 + 4)) succeeds
+  expect sorting(4).check(max_work: 16 * (5 + 4) - 1) fails TooLarge { max_work: 143 }
+  expect merging(2, 2).check(max_work: 9 * (3 + 4)) succeeds
+  expect merging(2, 2).check(max_work: 9 * (3 + 4) - 1) fails TooLarge { .. }
+  expect sorting(33).check() fails TooLarge { max_work: default_max_work }
+  expect sorting(each(62, 63, 64, 70)).check(max_work: Int.max_value()) fails TooLarge { .. }
+}
+
+// The plain version of a check, which tries one input at a time against the standard sort.
+
+fn zero_one_inputs(job: Job) -> List<List<u8>> {
+  match job {
+    :sort(length) => List.filled_by(1 << length, n => List.filled_by(length, i => u8((n >> i) & 1)))
+    :merge(first, second) => {
+      sorted_runs(first).flat_map(run => sorted_runs(second).map(other => run + other))
+    }
+  }
+}
+
+fn sorted_runs(length: Size) -> List<List<u8>> {
+  List.filled_by(length + 1, zeros => List.filled_by(length, i => u8(Int(i >= zeros))))
+}
+
+fn applied(schedule: Schedule, input: [u8]) -> List<u8> {
+  var items = copy input
+  schedule.apply_with(edit items, (a, b) => a < b)
+  items
+}
+
+fn expect_honest_check(schedule: Schedule) {
+  inputs = zero_one_inputs(schedule.job)
+  schedule.check() catch Counterexample(found) {
+    expect inputs.has(found.input) and schedule.outputs.has(found.position)
+    expect found.output == applied(schedule, found.input)
+    expect found.output[found.position] != found.input.sorted()[found.position]
+    return
+  }
+
+  for input in inputs {
+    (actual, expected) = (applied(schedule, input), input.sorted())
+    expect schedule.outputs.all(position => actual[position] == expected[position])
+  }
+}
+
+fn without_step(schedule: Schedule, index: Size) -> Schedule {
+  var kept = copy schedule.steps
+  _ = kept.remove(index)
+  Schedule.of(schedule.job, kept)
+}
+
+test "a check of any steps agrees with the plain version" (
+  pairs: List<(Position, Position)>,
+  first: Position,
+  output: Position,
+) {
+  for job in [Job.sort(few), Job.merge(first, few - first)] {
+    expect_honest_check(arbitrary(job, pairs))
+    expect_honest_check(arbitrary(job, pairs).trimmed([output]))
+  }
+}
+
+test "a sort or a median that lacks one step is judged as the plain version judges it" {
+  whole = sorting(9)
+  damaged = without_step(whole, each(0..26))
+  expect damaged.check() fails Counterexample { .. }
+  expect_honest_check(damaged)
+  expect_honest_check(damaged.trimmed([4]))
+}
+
+test "a merge is checked on runs that need more than one batch" {
+  whole = merging(2, each(63, 64, 65, 130))
+  expect whole.check() succeeds
+  for index in 0..whole.steps.size by 13 {
+    expect without_step(whole, index).check() fails Counterexample { .. }
+  }
+
+  expect_honest_check(without_step(whole, whole.steps.size - 1))
+}
+
+// Leaving one item out of a search for the least goes wrong only when that's the only zero.
+test "a check finds the one wrong input among thousands" {
+  skipped = each(1..12)
+  var others = List<Step>()
+  for high in 1..12 {
+    if high != skipped { others.push(Step { low: 0, high }) }
+  }
+
+  only_zero = List.filled_by(12, i => u8(Int(i != skipped)))
+  expect Schedule.of(:sort(12), others).trimmed([0]).check() fails Counterexample {
+    input: only_zero,
+    position: 0,
+    ..,
+  }
+}
