@@ -1,7 +1,7 @@
 # Notes
 
 ## Open questions about the spec
-- **How small is a "small" schedule?** By default, one whose check takes no more work than a sort of 32 items, which is about ten seconds. A larger one is refused before any input is tried. The caller can change that limit.
+- **How small is a "small" schedule?** By default, one whose check takes no more work than a sort of 32 items, which is about twenty seconds. A larger one is refused before any input is tried. The caller can change that limit.
 - **What is "every input of zeros and ones" for a merge?** It's taken to be every one whose two runs are each in order, since a merge promises nothing for the others.
 - **Which steps "cannot affect the wanted outputs"?** Those that no chain of later steps links to a wanted output. A linked step stays even if it could never swap, so a trimmed schedule isn't always the shortest there is. The median of nine takes 22 steps, where the best known takes 19.
 

@@ -3,6 +3,7 @@
 pub module
 
 import ./batcher
+import ./columns
 import ./rounds
 import ./steps { all_fit, compare_and_select, compare_and_swap, outcome }
 import ./trim
@@ -168,6 +169,25 @@ pub fn Schedule.apply_with<T: Any>(self, edit items: [T], is_before: fn(T, T) ->
   for step in @steps { compare_and_swap(step, edit items, is_before) }
 }
 
+// The row at this index isn't as long as the first row.
+pub data UnevenRow { index: Size }
+
+UnevenRow is Shown {
+  fn text(self) -> Text { "row {@index} isn't as long as row 0" }
+}
+
+// Does what `apply` would to each column of a table that has a row for each position. Numbers are
+// handled by vector instructions, so this is by far the fastest way through many inputs.
+pub fn Schedule.apply_to_columns<T: Ordered + Plain>(self, edit rows: [List<T>])
+    fails WrongLength | UnevenRow {
+  @require_length(rows.size)
+  if rows.is_empty() { return }
+
+  width = rows[0].size
+  if rows.find_where(row => row.size != width) is some(index) { fail UnevenRow { index } }
+  columns.apply(@steps, edit rows, width)
+}
+
 // A schedule turned this input of zeros and ones into this output, which is wrong at this position.
 pub data Counterexample { input: List<u8>, output: List<u8>, position: Int }
 
@@ -188,7 +208,7 @@ TooLarge is Shown {
   }
 }
 
-// This is enough to check a sort of 32 items, which takes about ten seconds.
+// This is enough to check a sort of 32 items, which takes about twenty seconds.
 pub const default_max_work = 1_000_000_000_000
 
 // Tries every input of zeros and ones that the job allows, and fails if an output is ever wrong. A

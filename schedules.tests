@@ -1,3 +1,5 @@
+import random
+
 fn steps_of(pairs: [(Size, Size)]) -> List<Step> { pairs.map(((low, high)) => Step { low, high }) }
 
 fn sort_of_three() -> Schedule { Schedule.of(:sort(3), steps_of([(0, 1), (1, 2), (0, 1)])) }
@@ -320,4 +322,42 @@ test "a check finds the one wrong input among thousands" {
     position: 0,
     ..,
   }
+}
+
+fn expect_columns_match_apply(schedule: Schedule, width: Size, seed: Int) {
+  var rng = random.new(seed)
+  given = List.filled_by(schedule.length(), _ => List.filled_by(width, _ => rng.below(20)))
+  var rows = copy given
+  schedule.apply_to_columns(edit rows)
+  for column in 0..width {
+    var expected = given.map(row => row[column])
+    schedule.apply(edit expected)
+    expect rows.map(row => row[column]) == expected
+  }
+}
+
+test "each column gets what apply would give it" (pairs: List<(Position, Position)>, seed: u8) {
+  expect_columns_match_apply(arbitrary(:sort(few), pairs), 5, seed)
+}
+
+test "no column is missed at the edge of a block" {
+  expect_columns_match_apply(selecting(9, [4]), each(0, 1, 511, 512, 513, 1100), 1)
+}
+
+test "a column keeps its NaN, and the item that it meets" {
+  var rows: List<List<F64>> = [[0.0 / 0.0, 1.0], [2.0, 0.0 / 0.0]]
+  sorting(2).apply_to_columns(edit rows)
+  expect rows[0][0].is_nan() and rows[1][0] == 2.0 and rows[0][1] == 1.0 and rows[1][1].is_nan()
+}
+
+test "a table of the wrong shape is refused, and left as it was" {
+  var rows: List<List<Int>> = [[3, 3], [2, 2], [1]]
+  expect sorting(2).apply_to_columns(edit rows) fails WrongLength { expected: 2, actual: 3 }
+  expect sorting(3).apply_to_columns(edit rows) fails UnevenRow { index: 2 }
+  expect rows == [[3, 3], [2, 2], [1]]
+}
+
+test "a schedule of no items takes a table of no rows" {
+  var rows = List<List<Int>>()
+  expect sorting(0).apply_to_columns(edit rows) succeeds
 }
