@@ -22,19 +22,14 @@ fn merge_runs(first: [Size], second: [Size]) -> List<Step> {
 
   (first_evens, first_odds) = deal(first)
   (second_evens, second_odds) = deal(second)
-  merge_runs(first_evens, second_evens)
-    + merge_runs(first_odds, second_odds)
-    + join(first_evens + second_evens, first_odds + second_odds)
+  merge_runs(first_evens, second_evens) + merge_runs(first_odds, second_odds) + join(first + second)
 }
 
-// Once the evens are merged and so are the odds, taking them in turn gives a list that's sorted,
-// except that an odd may belong after the even that follows it.
-fn join(evens: [Size], odds: [Size]) -> List<Step> {
-  // If the first run's length is odd, the second run's evens are at odd places in the whole. So
-  // there the even has the earlier position of the two, and has to get the lesser item.
-  List.filled_by(min(odds.size, evens.size - 1), i => {
-    Step { low: min(odds[i], evens[i + 1]), high: max(odds[i], evens[i + 1]) }
-  })
+// Once the evens are merged and so are the odds, each item is at most one place from where it
+// belongs. Whatever the runs' lengths, only the pairs at indexes 1 and 2, 3 and 4, and so on can be
+// out of order.
+fn join(run: [Size]) -> List<Step> {
+  List.filled_by((run.size - 1) / 2, i => Step { low: run[2 * i + 1], high: run[2 * i + 2] })
 }
 
 // Returns the positions at the even indexes of a run, and those at the odd ones.
