@@ -1,17 +1,52 @@
 // Groups steps into rounds, whose steps are independent of each other.
 
-import ./steps { Step }
+part proofs/rounds
+
+import ./steps { Step, after_step, all_fit, outcome, outcome_of_both }
 
 // Puts each step in the first round that follows every earlier step on either of its positions.
 pub fn group(steps: [Step], length: Size) -> List<List<Step>> {
+  proved require all_fit(steps, length)
+  claim every round in result { is_independent(round) }
+  claim has_same_effect(result, steps)
+
   var rounds = List<List<Step>>(), free_from = List.filled(length, Size(0))
-  for step in steps {
+  for done, step in steps {
+    invariant free_from.size == length and tracks_use(free_from, rounds)
+    invariant every round in rounds { is_independent(round) }
+    invariant has_same_effect(rounds, steps[..done])
+
     round = max(free_from[step.low], free_from[step.high])
     if round == rounds.size { rounds.push([]) }
+    prove has_same_effect(rounds, steps[..done])
+    proof placing_keeps_effect(rounds, round, step, steps[..done])
+    spec placed = rounds.with_item_at(round, rounds[round] + [step])
     rounds[round].push(step)
+    prove rounds == placed and steps[..done] + [step] == steps[..done + 1]
     free_from[step.low] = round + 1
     free_from[step.high] = round + 1
   }
 
   rounds
+}
+
+// Whether no position appears twice in a round.
+pub spec fn is_independent(round: [Step]) -> Bool {
+  (every step in round { step.low != step.high }) and every j in 0..round.size {
+    every i in 0..j { are_apart(round[i], round[j]) }
+  }
+}
+
+spec fn are_apart(a: Step, b: Step) -> Bool {
+  a.low != b.low and a.low != b.high and a.high != b.low and a.high != b.high
+}
+
+// Whether taking the rounds in order always gives what taking the steps does.
+pub spec fn has_same_effect(rounds: [List<Step>], steps: [Step]) -> Bool {
+  every items: List<Int> { outcome(in_order(rounds), items) == outcome(steps, items) }
+}
+
+spec fn in_order(rounds: [List<Step>]) -> [Step] {
+  last = rounds.last() else return []
+  in_order(rounds[..rounds.size - 1]) + last
 }

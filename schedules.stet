@@ -86,7 +86,12 @@ pub fn Schedule.length(self) -> Size { @job.length() }
 
 // Groups the steps into as few rounds as their order allows. No position appears twice in a round,
 // so a round's steps can be taken in any order, or all at once. Each call does the grouping again.
-pub fn Schedule.rounds(self) -> List<List<Step>> { rounds.group(@steps, @length()) }
+pub fn Schedule.rounds(self) -> List<List<Step>> {
+  claim every round in result { rounds.is_independent(round) }
+  claim rounds.has_same_effect(result, @steps)
+
+  rounds.group(@steps, @length())
+}
 
 // A schedule prints as a line for each round, with each step as low:high.
 Schedule is Shown {
@@ -105,6 +110,23 @@ NotAnOutput is Shown {
 // Returns a schedule with just the wanted outputs, and without the steps that can't affect them.
 // They may be listed in any order, and more than once.
 pub fn Schedule.trimmed(self, wanted: [Int]) -> Schedule fails NotAnOutput {
+  claim succeeds == every position in wanted { @outputs.has(position) }
+  claim if succeeds {
+    result.job == @job
+      and every position: Int { result.outputs.has(position) == wanted.has(position) }
+  }
+
+  // Every wanted output is unchanged, even if the schedule is a wrong one.
+  claim if succeeds {
+    every items: List<Int> {
+      if items.size == @length() {
+        every position in wanted {
+          outcome(result.steps, items)[position] == outcome(@steps, items)[position]
+        }
+      }
+    }
+  }
+
   is_output = marks(@outputs, @length())
   for position in wanted {
     if is_output.get(position) != true { fail NotAnOutput { position } }
@@ -120,6 +142,9 @@ pub fn Schedule.trimmed(self, wanted: [Int]) -> Schedule fails NotAnOutput {
 
 // Returns whether each position below the length is one of these.
 fn marks(positions: [Int], length: Size) -> List<Bool> {
+  claim result.size == length
+  claim every position in 0..length { result[position] == positions.has(position) }
+
   var is_marked = List.filled(length, false)
   for position in positions { is_marked[position] = true }
   is_marked

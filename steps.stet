@@ -41,3 +41,12 @@ pub spec fn outcome<T: Exact + Ordered>(steps: [Step], items: [T]) -> [T] {
   last = steps.last() else return items
   after_step(last, outcome(steps[..steps.size - 1], items))
 }
+
+pub proof fn outcome_of_both<T: Exact + Ordered>(first: [Step], second: [Step], items: [T]) {
+  claim identical(outcome(first + second, items), outcome(second, outcome(first, items)))
+
+  if second.size > 0 {
+    outcome_of_both(first, second[..second.size - 1], items)
+    prove (first + second)[..first.size + second.size - 1] == first + second[..second.size - 1]
+  }
+}

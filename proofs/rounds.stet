@@ -1,0 +1,64 @@
+part of rounds
+
+// Whether each position is unused in its `free_from` round and all later ones.
+spec fn tracks_use(free_from: [Size], rounds: [List<Step>]) -> Bool {
+  (every round in free_from { round <= rounds.size }) and every round in 0..rounds.size {
+    every step in rounds[round] {
+      step.low < free_from.size
+        and step.high < free_from.size
+        and round < free_from[step.low]
+        and round < free_from[step.high]
+    }
+  }
+}
+
+proof fn placing_keeps_effect(rounds: [List<Step>], round: Int, step: Step, steps: [Step]) {
+  require 0 <= round < rounds.size, has_same_effect(rounds, steps)
+  require every later in round..rounds.size {
+    every other in rounds[later] { are_apart(other, step) }
+  }
+
+  claim has_same_effect(rounds.with_item_at(round, rounds[round] + [step]), steps + [step])
+
+  prove every items: List<Int> {
+    outcome(in_order(rounds.with_item_at(round, rounds[round] + [step])), items)
+      == outcome(steps + [step], items)
+  } by {
+    placed_step_acts_last(rounds, round, step, items)
+  }
+}
+
+proof fn placed_step_acts_last(rounds: [List<Step>], round: Int, step: Step, items: [Int]) {
+  require 0 <= round < rounds.size
+  require every later in round..rounds.size {
+    every other in rounds[later] { are_apart(other, step) }
+  }
+
+  spec placed = rounds.with_item_at(round, rounds[round] + [step])
+  claim outcome(in_order(placed), items) == after_step(step, outcome(in_order(rounds), items))
+
+  last = rounds.size - 1
+  earlier = rounds[..last]
+  if round == last {
+    prove placed[..last] == earlier
+    prove in_order(placed) == in_order(rounds) + [step]
+  } else {
+    placed_step_acts_last(earlier, round, step, items)
+    prove placed[..last] == earlier.with_item_at(round, earlier[round] + [step])
+    outcome_of_both(in_order(placed[..last]), rounds[last], items)
+    outcome_of_both(in_order(earlier), rounds[last], items)
+    apart_steps_commute(rounds[last], step, outcome(in_order(earlier), items))
+  }
+}
+
+proof fn apart_steps_commute(others: [Step], step: Step, items: [Int]) {
+  require every other in others { are_apart(other, step) }
+  claim outcome(others, after_step(step, items)) == after_step(step, outcome(others, items))
+
+  if others.last() is some(last) {
+    earlier = others[..others.size - 1]
+    apart_steps_commute(earlier, step, items)
+    prove after_step(last, after_step(step, outcome(earlier, items)))
+      == after_step(step, after_step(last, outcome(earlier, items)))
+  }
+}
