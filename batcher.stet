@@ -1,26 +1,41 @@
 // Batcher's odd-even merge, and the sort that's built from it, for any lengths. They're described
 // in Knuth's The Art of Computer Programming, volume 3, section 5.3.4.
 
-import ./steps { Step, all_fit }
+part proofs/batcher
+
+import ./bits { is_split, zeros }
+import ./steps { Step, after_step, all_fit, outcome, outcome_of_both }
 
 // Returns steps that sort the items at the positions from..to.
 pub fn sort_steps(from: Size, to: Size) -> List<Step> {
+  require from <= to
   decreases to - from
-  claim all_fit(result, to)
+  claim stays_between(result, from, to) and sorts(result, from, to)
 
-  if to - from < 2 { return [] }
+  if to - from < 2 {
+    proof short_run_is_sorted(from, to)
+    return []
+  }
+
   middle = (from + to) / 2
 
   // allow(deep-input): each call halves the length.
-  sort_steps(from, middle) + sort_steps(middle, to) + merge_steps(from, middle, to)
+  first = sort_steps(from, middle)
+  second = sort_steps(middle, to)
+  merge = merge_steps(from, middle, to)
+  proof halves_sort(first, second, merge, from, middle, to)
+  first + second + merge
 }
 
 // Returns steps that merge the sorted runs at from..middle and middle..to.
 pub fn merge_steps(from: Size, middle: Size, to: Size) -> List<Step> {
   require from <= middle <= to
-  claim all_fit(result, to)
+  claim stays_between(result, from, to) and merges(result, from, middle, to)
 
-  merge_runs(positions(from, middle), positions(middle, to))
+  (first, second) = (positions(from, middle), positions(middle, to))
+  merge = merge_runs(first, second)
+  proof adjacent_runs_merge(merge, first, second, from, middle, to)
+  merge
 }
 
 // Each run is a rising list of positions, and all of the first's come before the second's.
@@ -28,37 +43,64 @@ fn merge_runs(first: [Size], second: [Size]) -> List<Step> {
   proved require is_rising(first + second)
   decreases first.size + second.size
   claim terminates
-  claim every step in result { step.low < step.high and (first + second).has(step.high) }
+  claim stays_on(result, first + second) and merges_runs(result, first, second)
 
+  proof short_runs_merge(first, second)
   if first.is_empty() or second.is_empty() { return [] }
   if first.size == 1 and second.size == 1 { return [Step { low: first[0], high: second[0] }] }
 
-  (first_evens, first_odds) = deal(first)
-  (second_evens, second_odds) = deal(second)
+  proof hands_are_apart(first, second)
 
   // allow(deep-input): each call halves both runs.
-  merge_runs(first_evens, second_evens) + merge_runs(first_odds, second_odds) + join(first + second)
+  even_steps = merge_runs(every_other(first, 0), every_other(second, 0))
+  odd_steps = merge_runs(every_other(first, 1), every_other(second, 1))
+  last_steps = join(first + second)
+  proof hands_merge(even_steps, odd_steps, last_steps, first, second)
+  even_steps + odd_steps + last_steps
 }
 
 // Once the evens are merged and so are the odds, each item is at most one place from where it
 // belongs. Whatever the runs' lengths, only the pairs at indexes 1 and 2, 3 and 4, and so on can be
 // out of order.
 fn join(run: [Size]) -> List<Step> {
+  claim is_join(result, run)
+
   List.filled_by((run.size - 1) / 2, i => Step { low: run[2 * i + 1], high: run[2 * i + 2] })
 }
 
-// Returns the positions at the even indexes of a run, and those at the odd ones.
-fn deal(run: [Size]) -> (List<Size>, List<Size>) {
-  (
-    List.filled_by((run.size + 1) / 2, i => run[2 * i]),
-    List.filled_by(run.size / 2, i => run[2 * i + 1]),
-  )
+// Returns the positions at a run's even indexes if `start` is 0, and its odd ones if that's 1.
+fn every_other(run: [Size], start: Size) -> List<Size> {
+  require start <= 1
+  claim result == hand(run, start)
+
+  List.filled_by((run.size + 1 - start) / 2, i => run[2 * i + start])
 }
 
 fn positions(from: Size, to: Size) -> List<Size> { List.filled_by(to - from, i => Size(from + i)) }
 
-spec fn is_rising(run: [Size]) -> Bool {
-  every j in 0..run.size {
-    every i in 0..j { run[i] < run[j] }
+pub spec fn stays_between(steps: [Step], from: Int, to: Int) -> Bool {
+  every step in steps { from <= step.low < step.high < to }
+}
+
+// Whether the steps sort any zeros and ones at from..to.
+pub spec fn sorts(steps: [Step], from: Int, to: Int) -> Bool {
+  opaque
+  every bits: List<u8> {
+    if 0 <= from <= to <= bits.size {
+      is_split(outcome(steps, bits), from, to, zeros(bits[from..to]))
+    }
+  }
+}
+
+// An input with p zeros in its first run, and q in its second.
+pub spec data Runs { bits: List<u8>, p: Int, q: Int }
+
+// Whether the steps merge any sorted runs of zeros and ones at from..middle and middle..to.
+pub spec fn merges(steps: [Step], from: Int, middle: Int, to: Int) -> Bool {
+  opaque
+  every runs: Runs {
+    if is_split(runs.bits, from, middle, runs.p) and is_split(runs.bits, middle, to, runs.q) {
+      is_split(outcome(steps, runs.bits), from, to, runs.p + runs.q)
+    }
   }
 }
