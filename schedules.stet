@@ -2,10 +2,13 @@
 
 pub module
 
+part proofs/schedules
+
 import ./batcher
+import ./bits { cut, is_right_at, is_zero_one, sorted_run_is_split, zero_one_principle, zeros }
 import ./columns
 import ./rounds
-import ./steps { all_fit, compare_and_select, compare_and_swap, outcome }
+import ./steps { all_fit, compare_and_select, compare_and_swap, has_rank, is_in_order, outcome }
 import ./trim
 import ./zero_one
 
@@ -35,24 +38,41 @@ pub type Schedule {
 
 fn Schedule.untrimmed(job: Job, take steps: List<Step>) -> Schedule {
   proved require all_fit(steps, job.length())
+  claim result.job == job and result.steps == old steps and result.has_every_output()
 
-  Schedule { job, steps, outputs: List.filled_by(job.length(), position => position) }
+  outputs = List.filled_by(job.length(), position => position)
+  prove every position in 0..job.length() { outputs[position] == position }
+  Schedule { job, steps, outputs }
 }
 
 // Builds a schedule that sorts this many items.
 pub fn sorting(length: Size) -> Schedule {
-  Schedule.untrimmed(:sort(length), batcher.sort_steps(0, length))
+  claim result.job == :sort(length) and result.has_every_output() and result.is_right()
+
+  schedule = Schedule.untrimmed(:sort(length), batcher.sort_steps(0, length))
+  proof sort_is_right(schedule, length)
+  schedule
 }
 
 // Builds a schedule that merges a sorted run of `first` items with the sorted run of `second` items
 // that follows it.
 pub fn merging(first: Size, second: Size) -> Schedule {
-  Schedule.untrimmed(:merge(first, second), batcher.merge_steps(0, first, first + second))
+  claim result.job == :merge(first, second) and result.has_every_output() and result.is_right()
+
+  schedule =
+    Schedule.untrimmed(:merge(first, second), batcher.merge_steps(0, first, first + second))
+  proof merge_is_right(schedule, first, second)
+  schedule
 }
 
 // Builds a schedule that leaves the item of each of these ranks at that position, where rank 0 is
 // the least. So `selecting(9, [4])` leaves the median of nine items at position 4.
 pub fn selecting(length: Size, ranks: [Int]) -> Schedule fails NotAnOutput {
+  claim succeeds == every rank in ranks { 0 <= rank < length }
+  claim if succeeds {
+    result.job == :sort(length) and result.has_outputs(ranks) and result.is_right()
+  }
+
   sorting(length).trimmed(ranks)
 }
 
@@ -69,7 +89,9 @@ InvalidStep is Shown {
 // Makes a schedule of your own steps. This doesn't find out whether they do the job.
 pub fn Schedule.of(job: Job, take steps: List<Step>) -> Schedule fails InvalidStep {
   claim succeeds == all_fit(old steps, job.length())
-  claim if succeeds { result.job == job and result.steps == old steps }
+  claim if succeeds {
+    result.job == job and result.steps == old steps and result.has_every_output()
+  }
 
   length = job.length()
   for index, step in steps {
@@ -111,10 +133,8 @@ NotAnOutput is Shown {
 // They may be listed in any order, and more than once.
 pub fn Schedule.trimmed(self, wanted: [Int]) -> Schedule fails NotAnOutput {
   claim succeeds == every position in wanted { @outputs.has(position) }
-  claim if succeeds {
-    result.job == @job
-      and every position: Int { result.outputs.has(position) == wanted.has(position) }
-  }
+  claim if succeeds { result.job == @job and result.has_outputs(wanted) }
+  claim if succeeds and @is_right() { result.is_right() }
 
   // Every wanted output is unchanged, even if the schedule is a wrong one.
   claim if succeeds {
@@ -263,4 +283,35 @@ fn Schedule.work_to_check(self) -> Int? {
   }
 
   inputs.checked_mul(@steps.size + @length())
+}
+
+// The claims above are written in terms of these definitions, which are never compiled.
+
+// Whether these items are an input that the job has to handle.
+pub spec fn Job.allows<T: Exact + Ordered>(self, items: [T]) -> Bool {
+  match self {
+    :sort(length) => items.size == length
+    :merge(first, second) => items.size == first + second
+      and is_in_order(items, 0, first)
+      and is_in_order(items, first, items.size)
+  }
+}
+
+// Whether every output gets the item that sorting would put there, on every input of the job.
+pub spec fn Schedule.is_right(self) -> Bool {
+  every items: List<Int> {
+    if @job.allows(items) {
+      every position in @outputs {
+        0 <= position < items.size and has_rank(items, outcome(@steps, items)[position], position)
+      }
+    }
+  }
+}
+
+pub spec fn Schedule.has_outputs(self, positions: [Int]) -> Bool {
+  every position: Int { @outputs.has(position) == positions.has(position) }
+}
+
+pub spec fn Schedule.has_every_output(self) -> Bool {
+  every position in 0..@job.length() { @outputs.has(position) }
 }

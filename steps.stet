@@ -42,6 +42,16 @@ pub spec fn outcome<T: Exact + Ordered>(steps: [Step], items: [T]) -> [T] {
   after_step(last, outcome(steps[..steps.size - 1], items))
 }
 
+// Whether the items at from..to are sorted.
+pub spec fn is_in_order<T: Exact + Ordered>(items: [T], from: Int, to: Int) -> Bool {
+  0 <= from and to <= items.size and every i in from + 1..to { items[i - 1] <= items[i] }
+}
+
+// Whether sorting the items would put this value at the index `rank`.
+pub spec fn has_rank(items: [Int], value: Int, rank: Int) -> Bool {
+  items.count(item => item < value) <= rank < items.count(item => item <= value)
+}
+
 pub proof fn outcome_of_both<T: Exact + Ordered>(first: [Step], second: [Step], items: [T]) {
   claim identical(outcome(first + second, items), outcome(second, outcome(first, items)))
 

@@ -1,0 +1,77 @@
+part of schedules
+
+spec fn Schedule.is_right_on_bits(self) -> Bool {
+  every input: List<u8> {
+    if is_zero_one(input) and @job.allows(input) {
+      every position in @outputs { is_right_at(@steps, input, position) }
+    }
+  }
+}
+
+proof fn bits_are_enough(schedule: Schedule) {
+  require schedule.is_right_on_bits()
+  claim schedule.is_right()
+
+  prove every items: List<Int> {
+    if schedule.job.allows(items) {
+      every position in schedule.outputs {
+        0 <= position < items.size
+          and has_rank(items, outcome(schedule.steps, items)[position], position)
+      }
+    }
+  } by {
+    output_has_rank(schedule, items)
+  }
+}
+
+proof fn output_has_rank(schedule: Schedule, items: [Int]) {
+  require schedule.is_right_on_bits(), schedule.job.allows(items), items.size <= 1 << 48
+  claim every position in schedule.outputs {
+    0 <= position < items.size
+      and has_rank(items, outcome(schedule.steps, items)[position], position)
+  } by {
+    prove schedule.job.allows(cut(items, 0))
+    prove is_right_at(schedule.steps, cut(items, 0), position)
+    found = outcome(schedule.steps, items)[position]
+    prove schedule.job.allows(cut(items, found)) and schedule.job.allows(cut(items, found + 1))
+    zero_one_principle(schedule.steps, items, position)
+  }
+}
+
+proof fn sort_is_right(schedule: Schedule, length: Size) {
+  require schedule.job == :sort(length), batcher.sorts(schedule.steps, 0, length)
+  claim schedule.is_right()
+
+  unfold batcher.sorts(schedule.steps, 0, length)
+  prove every input: List<u8> {
+    if input.size == length {
+      bits.is_split(outcome(schedule.steps, input), 0, length, zeros(input))
+    }
+  } by {
+    prove input[0..length] == input
+  }
+
+  bits_are_enough(schedule)
+}
+
+proof fn merge_is_right(schedule: Schedule, first: Size, second: Size) {
+  spec length = first + second
+
+  require schedule.job == :merge(first, second), batcher.merges(schedule.steps, 0, first, length)
+
+  claim schedule.is_right()
+
+  prove every input: List<u8> {
+    if schedule.job.allows(input) {
+      bits.is_split(outcome(schedule.steps, input), 0, length, zeros(input))
+    }
+  } by {
+    sorted_run_is_split(input, 0, first)
+    sorted_run_is_split(input, first, length)
+    (p, q) = (zeros(input[0..first]), zeros(input[first..length]))
+    prove zeros(input) == p + q
+    batcher.use_merges(schedule.steps, input, 0, first, length, p, q)
+  }
+
+  bits_are_enough(schedule)
+}
