@@ -262,6 +262,10 @@ pub const default_max_work = 1_000_000_000_000
 // The work is the number of inputs, times the number of steps and positions. It more than doubles
 // with each item of a sort, so a check that would take more than `max_work` isn't started.
 pub fn Schedule.check(self, max_work: Int = default_max_work) fails Counterexample | TooLarge {
+  claim if succeeds { @is_right() }
+  claim if fails Counterexample(found) { found.refutes(self) }
+  claim (fails TooLarge) == not (@work_to_check() is some(work) and work <= max_work)
+
   if not (@work_to_check() is some(work) and work <= max_work) { fail TooLarge { max_work } }
 
   found = match @job {
@@ -269,6 +273,7 @@ pub fn Schedule.check(self, max_work: Int = default_max_work) fails Counterexamp
     :merge(first, second) => zero_one.find_merging_mistake(@steps, @outputs, first, second)
   }
 
+  proof if found is none { bits_are_enough(self) }
   mistake = found else return
   var output = copy mistake.input
   @apply(edit output) catch _ { panic("the input was made with the schedule's length") }
@@ -306,6 +311,17 @@ pub spec fn Schedule.is_right(self) -> Bool {
       }
     }
   }
+}
+
+// Whether the schedule has to handle this input, and really gives this output, and that has a zero
+// where sorting would put a one, or the reverse.
+pub spec fn Counterexample.refutes(self, schedule: Schedule) -> Bool {
+  is_zero_one(@input)
+    and schedule.job.allows(@input)
+    and @output == outcome(schedule.steps, @input)
+    and schedule.outputs.has(@position)
+    and 0 <= @position < @output.size
+    and (@output[@position] == 0) != (@position < zeros(@input))
 }
 
 pub spec fn Schedule.has_outputs(self, positions: [Int]) -> Bool {

@@ -3,7 +3,10 @@
 // Inputs are tried 64 at a time. Each position has a word, and bit k of every word, which is called
 // lane k, belongs to one input. The lesser of two bits is their AND, and the greater is their OR.
 
-import ./steps { Step }
+part proofs/zero_one
+
+import ./bits { is_right_at, is_split, is_zero_one, sorted_run_is_split, zeros }
+import ./steps { Step, after_step, all_fit, is_in_order, outcome }
 
 const lanes = 64
 const all_lanes = u64.max_value()
@@ -24,35 +27,85 @@ fn Batch.new(length: Size) -> Batch {
 // Tries every input of this length.
 pub fn find_sorting_mistake(steps: [Step], outputs: [Int], length: Size) -> Mistake? {
   require length < 63
+  proved require all_fit(steps, length)
+  claim if result is some(mistake) {
+    mistake.input.size == length and mistake.is_real(steps, outputs)
+  }
+
+  claim if result is none {
+    every input: List<u8> {
+      if is_zero_one(input) and input.size == length { passes(steps, outputs, input) }
+    }
+  }
 
   head = Batch.of_every_input(min(length, lane_bits))
   var batch = Batch(length), scratch = List.filled(length, u64(0))
   for tail in 0..1 << (length - head.inputs.size) {
+    invariant batch.has_length(length) and scratch.size == length
+    invariant passes_tails_below(steps, outputs, length, tail)
+
     batch.fill_for_sort(head, tail)
     if batch.find_mistake(steps, outputs, edit scratch) is some(mistake) { return mistake }
+    proof one_more_tail(steps, outputs, batch.inputs, tail)
   }
 
+  proof tails_cover_all(steps, outputs, length)
   none
 }
 
 // Tries every input that's a sorted run of `first` items, and then one of `second` items.
 pub fn find_merging_mistake(steps: [Step], outputs: [Int], first: Size, second: Size) -> Mistake? {
-  var batch = Batch(first + second), scratch = List.filled(first + second, u64(0))
-  for first_zeros in 0..first + 1 {
-    for block in 0..second / lanes + 1 {
-      batch.fill_for_merge(first, first_zeros, block * lanes)
-      if batch.find_mistake(steps, outputs, edit scratch) is some(mistake) { return mistake }
+  proved require all_fit(steps, first + second)
+  claim if result is some(mistake) {
+    is_two_runs(mistake.input, first, second) and mistake.is_real(steps, outputs)
+  }
+
+  claim if result is none {
+    every input: List<u8> {
+      if is_zero_one(input) and is_two_runs(input, first, second) { passes(steps, outputs, input) }
     }
   }
 
+  var batch = Batch(first + second), scratch = List.filled(first + second, u64(0))
+  for first_zeros in 0..first + 1 {
+    invariant batch.has_length(first + second) and scratch.size == first + second
+    invariant every p in 0..first_zeros {
+      passes_merges_below(steps, outputs, first, second, p, second + 1)
+    }
+
+    for block in 0..second / lanes + 1 {
+      invariant batch.has_length(first + second) and scratch.size == first + second
+      invariant passes_merges_below(steps, outputs, first, second, first_zeros, block * lanes)
+
+      batch.fill_for_merge(first, first_zeros, block * lanes)
+      if batch.find_mistake(steps, outputs, edit scratch) is some(mistake) { return mistake }
+      proof one_more_block(steps, outputs, batch.inputs, first, second, first_zeros, block * lanes)
+    }
+  }
+
+  proof runs_cover_all(steps, outputs, first, second)
   none
 }
 
 fn Batch.find_mistake(self, steps: [Step], outputs: [Int], edit scratch: [u64]) -> Mistake? {
+  proved require @is_valid() and all_fit(steps, @inputs.size)
+  claim if result is some(mistake) {
+    mistake.is_real(steps, outputs)
+      and any lane in 0..lanes { mistake.input == in_lane(@inputs, lane) }
+  }
+
+  claim if result is none {
+    every lane in 0..lanes { passes(steps, outputs, in_lane(@inputs, lane)) }
+  }
+
   scratch.copy_from(@inputs)
   apply_to_lanes(steps, edit scratch)
-  for position in outputs {
+  for done, position in outputs {
+    invariant every lane in 0..lanes { passes(steps, outputs[..done], in_lane(@inputs, lane)) }
+
     wrong = scratch[position] ^ @sorted[position]
+    proof wrong_lanes(steps, self, scratch, position)
+    proof lowest_bit_is_set(wrong)
     if wrong != 0 {
       return Mistake { input: lane_of(@inputs, wrong.trailing_zeros()), position }
     }
@@ -62,16 +115,30 @@ fn Batch.find_mistake(self, steps: [Step], outputs: [Int], edit scratch: [u64]) 
 }
 
 fn apply_to_lanes(steps: [Step], edit words: [u64]) {
-  for step in steps {
+  proved require all_fit(steps, words.size)
+  claim every lane in 0..lanes {
+    in_lane(words, lane) == outcome(steps, in_lane(old words, lane))
+  }
+
+  for done, step in steps {
+    invariant every lane in 0..lanes {
+      in_lane(words, lane) == outcome(steps[..done], in_lane(old words, lane))
+    }
+
+    proof step_on_lanes(step, words)
+    spec next = after_word_step(step, words)
     (first, second) = (words[step.low], words[step.high])
     words[step.low] = first & second
     words[step.high] = first | second
+    prove words == next and steps[..done + 1][..done] == steps[..done]
   }
 }
 
 // Each lane's input is the bits of its own number, so inputs repeat if the length is less than 6.
 fn Batch.of_every_input(length: Size) -> Batch {
   require length <= lane_bits
+  claim result.has_length(length) and result.is_valid()
+  claim every lane in 0..lanes { in_lane(result.inputs, lane) == binary(lane, length) }
 
   inputs = List.filled_by(length, i => lanes_where(lane => (lane >> i) & 1 == 1))
   sorted = List.filled_by(length, i => {
@@ -83,8 +150,23 @@ fn Batch.of_every_input(length: Size) -> Batch {
 
 // Makes each lane's input that of `head`, followed by the bits of `tail`.
 fn Batch.fill_for_sort(edit self, head: Batch, tail: Int) {
+  spec length = old @inputs.size
+  spec head_length = head.inputs.size
+  spec tail_items = binary(tail, length - head_length)
+  proved require @has_length(length),
+    head.is_valid(),
+    head_length <= length < 63,
+    0 <= tail < 1 << 62
+  claim @has_length(length) and @is_valid()
+  claim every lane in 0..lanes {
+    in_lane(@inputs, lane) == in_lane(head.inputs, lane) + tail_items
+  }
+
   var tail_zeros = 0
   for i in 0..@inputs.size {
+    invariant @has_length(length) and tail_zeros == zeros(tail_items[..max(i - head_length, 0)])
+    invariant every j in 0..i { @inputs[j] == input_word(head, tail_items, j) }
+
     if i < head.inputs.size {
       @inputs[i] = head.inputs[i]
     } else {
@@ -95,16 +177,33 @@ fn Batch.fill_for_sort(edit self, head: Batch, tail: Int) {
   }
 
   // In order, the tail's zeros come first, then the head's items, and then the tail's ones.
+  spec inputs = @inputs
   for i in 0..@sorted.size {
+    invariant @has_length(length) and @inputs == inputs
+    invariant every j in 0..i { @sorted[j] == sorted_word(head, tail_zeros, j) }
+
     @sorted[i] = if i < tail_zeros { 0 } else { head.sorted.get(i - tail_zeros) else all_lanes }
   }
+
+  prove tail_items[..length - head_length] == tail_items
+  proof sort_batch(self, head, tail_items)
 }
 
 // Starts the first run with `first_zeros` zeros, and lane k's second run with `second_zeros + k`.
 // If that's more than the run holds, it's all zeros.
 fn Batch.fill_for_merge(edit self, first: Size, first_zeros: Size, second_zeros: Size) {
+  spec length = old @inputs.size
+  proved require @has_length(length), first_zeros <= first <= length
+  claim @has_length(length) and @is_valid()
+  claim every lane in 0..lanes {
+    in_lane(@inputs, lane) == two_runs(first, length - first, first_zeros, second_zeros + lane)
+  }
+
   second = @inputs.size - first
   for i in 0..@inputs.size {
+    invariant @has_length(length)
+    invariant every j in 0..i { holds_merge_at(self, first, first_zeros, second_zeros, j) }
+
     @inputs[i] = if i >= first {
       lanes_up_to(i - first - second_zeros)
     } else if i >= first_zeros {
@@ -119,15 +218,23 @@ fn Batch.fill_for_merge(edit self, first: Size, first_zeros: Size, second_zeros:
       lanes_up_to(i - first_zeros - second_zeros)
     }
   }
+
+  proof merge_batch(self, first, first_zeros, second_zeros)
 }
 
 fn lanes_up_to(last: Int) -> u64 {
+  claim every lane in 0..lanes { has_bit(result, lane) == (lane <= last) }
+
   if last < 0 { 0 } else if last >= lanes { all_lanes } else { all_lanes >> (lanes - 1 - last) }
 }
 
 fn lanes_where(is_set: fn(Int) -> Bool) -> u64 {
+  claim every lane in 0..lanes { has_bit(result, lane) == is_set(lane) }
+
   var word: u64 = 0
   for lane in 0..lanes {
+    invariant every other in 0..lanes { has_bit(word, other) == (other < lane and is_set(other)) }
+
     word |= if is_set(lane) { u64(1) << lane } else { 0 }
   }
 
@@ -136,6 +243,24 @@ fn lanes_where(is_set: fn(Int) -> Bool) -> u64 {
 
 fn lane_of(words: [u64], lane: Int) -> List<u8> {
   require 0 <= lane < lanes
+  claim result == in_lane(words, lane)
 
   words.map(word => u8((word >> lane) & 1))
+}
+
+pub spec fn Mistake.is_real(self, steps: [Step], outputs: [Int]) -> Bool {
+  is_zero_one(@input)
+    and outputs.has(@position)
+    and 0 <= @position < @input.size
+    and not is_right_at(steps, @input, @position)
+}
+
+pub spec fn passes(steps: [Step], outputs: [Int], input: [u8]) -> Bool {
+  every position in outputs { is_right_at(steps, input, position) }
+}
+
+pub spec fn is_two_runs(input: [u8], first: Int, second: Int) -> Bool {
+  input.size == first + second
+    and is_in_order(input, 0, first)
+    and is_in_order(input, first, input.size)
 }
