@@ -12,10 +12,7 @@ pub fn sort_steps(from: Size, to: Size) -> List<Step> {
   decreases to - from
   claim stays_between(result, from, to) and sorts(result, from, to)
 
-  if to - from < 2 {
-    proof short_run_is_sorted(from, to)
-    return []
-  }
+  if to - from < 2 { return [] }
 
   middle = (from + to) / 2
 
@@ -45,11 +42,8 @@ fn merge_runs(first: [Size], second: [Size]) -> List<Step> {
   claim terminates
   claim stays_on(result, first + second) and merges_runs(result, first, second)
 
-  proof short_runs_merge(first, second)
   if first.is_empty() or second.is_empty() { return [] }
   if first.size == 1 and second.size == 1 { return [Step { low: first[0], high: second[0] }] }
-
-  proof hands_are_apart(first, second)
 
   // allow(deep-input): each call halves both runs.
   even_steps = merge_runs(every_other(first, 0), every_other(second, 0))

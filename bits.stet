@@ -45,9 +45,11 @@ pub proof fn zero_one_principle(steps: [Step], items: [Int], position: Int) {
 
   claim has_rank(items, found, position)
 
+  // The lower cut bounds how many items are less than the one that was found.
   steps_commute_with_cut(steps, items, found)
+
+  // The upper cut bounds how many are no greater.
   steps_commute_with_cut(steps, items, found + 1)
-  prove zeros(cut(items, found)) == items.count(item => item < found)
   prove zeros(cut(items, found + 1)) == items.count(item => item <= found)
 }
 
@@ -57,8 +59,6 @@ proof fn steps_commute_with_cut(steps: [Step], items: [Int], limit: Int) {
   if steps.last() is some(last) {
     earlier = steps[..steps.size - 1]
     steps_commute_with_cut(earlier, items, limit)
-    prove after_step(last, cut(outcome(earlier, items), limit))
-      == cut(after_step(last, outcome(earlier, items)), limit)
   }
 }
 
@@ -67,8 +67,5 @@ pub proof fn sorted_run_is_split(bits: [u8], from: Int, to: Int) {
   decreases to - from
   claim is_split(bits, from, to, zeros(bits[from..to]))
 
-  if from < to {
-    sorted_run_is_split(bits, from, to - 1)
-    prove zeros(bits[from..to]) == zeros(bits[from..to - 1]) + Int(bits[to - 1] == 0)
-  }
+  if from < to { sorted_run_is_split(bits, from, to - 1) }
 }

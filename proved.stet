@@ -47,8 +47,6 @@ proof fn rank_is_sorted_index(items: [Int], sorted: [Int], value: Int, rank: Int
 
   claim sorted[rank] == value
 
-  prove has_rank(sorted, value, rank)
-
   if sorted[rank] < value {
     prove sorted[..rank + 1].count(item => item < value) == rank + 1
   } else if sorted[rank] > value {

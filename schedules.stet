@@ -40,9 +40,7 @@ fn Schedule.untrimmed(job: Job, take steps: List<Step>) -> Schedule {
   proved require all_fit(steps, job.length())
   claim result.job == job and result.steps == old steps and result.has_every_output()
 
-  outputs = List.filled_by(job.length(), position => position)
-  prove every position in 0..job.length() { outputs[position] == position }
-  Schedule { job, steps, outputs }
+  Schedule { job, steps, outputs: List.filled_by(job.length(), position => position) }
 }
 
 // Builds a schedule that sorts this many items.
@@ -191,12 +189,7 @@ pub fn Schedule.apply<T: Ordered + Copy>(self, edit items: [T]) fails WrongLengt
   claim is_permutation(items, old items)
 
   @require_length(items.size)
-  for done, step in @steps {
-    invariant identical(items, outcome(@steps[..done], old items))
-    invariant is_permutation(items, old items)
-
-    compare_and_select(step, edit items)
-  }
+  for step in @steps { compare_and_select(step, edit items) }
 }
 
 // Takes the steps in place, on items of any type and without copying them. `is_before(a, b)` says

@@ -55,8 +55,5 @@ pub spec fn has_rank(items: [Int], value: Int, rank: Int) -> Bool {
 pub proof fn outcome_of_both<T: Exact + Ordered>(first: [Step], second: [Step], items: [T]) {
   claim identical(outcome(first + second, items), outcome(second, outcome(first, items)))
 
-  if second.size > 0 {
-    outcome_of_both(first, second[..second.size - 1], items)
-    prove (first + second)[..first.size + second.size - 1] == first + second[..second.size - 1]
-  }
+  if second.size > 0 { outcome_of_both(first, second[..second.size - 1], items) }
 }

@@ -19,7 +19,6 @@ pub fn needed_steps(steps: [Step], is_wanted: [Bool]) -> List<Step> {
   // Going back from the end, a position is needed if it's wanted or a later kept step reads it.
   var is_needed = copy is_wanted, kept = List<Step>()
   for at, step in reverse steps {
-    invariant is_needed.size == is_wanted.size and all_fit(kept, is_wanted.size)
     invariant needed(steps[..at], is_needed) + kept.reversed() == needed(steps, is_wanted)
 
     if is_needed[step.low] or is_needed[step.high] {

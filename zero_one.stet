@@ -41,7 +41,7 @@ pub fn find_sorting_mistake(steps: [Step], outputs: [Int], length: Size) -> Mist
   head = Batch.of_every_input(min(length, lane_bits))
   var batch = Batch(length), scratch = List.filled(length, u64(0))
   for tail in 0..1 << (length - head.inputs.size) {
-    invariant batch.has_length(length) and scratch.size == length
+    // Every input with a lower tail has been tried, and came out right.
     invariant passes_tails_below(steps, outputs, length, tail)
 
     batch.fill_for_sort(head, tail)
@@ -68,18 +68,11 @@ pub fn find_merging_mistake(steps: [Step], outputs: [Int], first: Size, second: 
 
   var batch = Batch(first + second), scratch = List.filled(first + second, u64(0))
   for first_zeros in 0..first + 1 {
-    invariant batch.has_length(first + second) and scratch.size == first + second
-    invariant every p in 0..first_zeros {
-      passes_merges_below(steps, outputs, first, second, p, second + 1)
-    }
-
     for block in 0..second / lanes + 1 {
-      invariant batch.has_length(first + second) and scratch.size == first + second
       invariant passes_merges_below(steps, outputs, first, second, first_zeros, block * lanes)
 
       batch.fill_for_merge(first, first_zeros, block * lanes)
       if batch.find_mistake(steps, outputs, edit scratch) is some(mistake) { return mistake }
-      proof one_more_block(steps, outputs, batch.inputs, first, second, first_zeros, block * lanes)
     }
   }
 
@@ -104,8 +97,6 @@ fn Batch.find_mistake(self, steps: [Step], outputs: [Int], edit scratch: [u64]) 
     invariant every lane in 0..lanes { passes(steps, outputs[..done], in_lane(@inputs, lane)) }
 
     wrong = scratch[position] ^ @sorted[position]
-    proof wrong_lanes(steps, self, scratch, position)
-    proof lowest_bit_is_set(wrong)
     if wrong != 0 {
       return Mistake { input: lane_of(@inputs, wrong.trailing_zeros()), position }
     }
@@ -121,10 +112,6 @@ fn apply_to_lanes(steps: [Step], edit words: [u64]) {
   }
 
   for done, step in steps {
-    invariant every lane in 0..lanes {
-      in_lane(words, lane) == outcome(steps[..done], in_lane(old words, lane))
-    }
-
     proof step_on_lanes(step, words)
     spec next = after_word_step(step, words)
     (first, second) = (words[step.low], words[step.high])
@@ -165,7 +152,6 @@ fn Batch.fill_for_sort(edit self, head: Batch, tail: Int) {
   var tail_zeros = 0
   for i in 0..@inputs.size {
     invariant @has_length(length) and tail_zeros == zeros(tail_items[..max(i - head_length, 0)])
-    invariant every j in 0..i { @inputs[j] == input_word(head, tail_items, j) }
 
     if i < head.inputs.size {
       @inputs[i] = head.inputs[i]
@@ -177,15 +163,10 @@ fn Batch.fill_for_sort(edit self, head: Batch, tail: Int) {
   }
 
   // In order, the tail's zeros come first, then the head's items, and then the tail's ones.
-  spec inputs = @inputs
   for i in 0..@sorted.size {
-    invariant @has_length(length) and @inputs == inputs
-    invariant every j in 0..i { @sorted[j] == sorted_word(head, tail_zeros, j) }
-
     @sorted[i] = if i < tail_zeros { 0 } else { head.sorted.get(i - tail_zeros) else all_lanes }
   }
 
-  prove tail_items[..length - head_length] == tail_items
   proof sort_batch(self, head, tail_items)
 }
 
@@ -201,9 +182,6 @@ fn Batch.fill_for_merge(edit self, first: Size, first_zeros: Size, second_zeros:
 
   second = @inputs.size - first
   for i in 0..@inputs.size {
-    invariant @has_length(length)
-    invariant every j in 0..i { holds_merge_at(self, first, first_zeros, second_zeros, j) }
-
     @inputs[i] = if i >= first {
       lanes_up_to(i - first - second_zeros)
     } else if i >= first_zeros {

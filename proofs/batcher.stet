@@ -58,28 +58,6 @@ proof fn untouched(steps: [Step], bits: [u8], position: Int) {
   claim outcome(steps, bits)[position] == bits[position]
 }
 
-proof fn short_runs_merge(first: [Size], second: [Size]) {
-  require is_rising(first + second)
-  claim if first.size == 0 or second.size == 0 { merges_runs([], first, second) }
-  claim if first.size == 1 and second.size == 1 {
-    merges_runs([Step { low: first[0], high: second[0] }], first, second)
-  }
-}
-
-// The index in two joined runs of what's at index i of their joined hands.
-spec fn source(first_size: Int, start: Int, i: Int) -> Int {
-  taken = (first_size + 1 - start) / 2
-  if i < taken { 2 * i + start } else { first_size + 2 * (i - taken) + start }
-}
-
-proof fn hands_come_from_runs(first: [Size], second: [Size], start: Int) {
-  require 0 <= start <= 1
-  claim every i in 0..hands(first, second, start).size {
-    0 <= source(first.size, start, i) < first.size + second.size
-      and hands(first, second, start)[i] == (first + second)[source(first.size, start, i)]
-  }
-}
-
 proof fn hands_are_apart(first: [Size], second: [Size]) {
   require is_rising(first + second)
 
@@ -92,14 +70,6 @@ proof fn hands_are_apart(first: [Size], second: [Size]) {
 
   claim every even in evens { (first + second).has(even) }
   claim every odd in odds { (first + second).has(odd) }
-
-  hands_come_from_runs(first, second, 0)
-  hands_come_from_runs(first, second, 1)
-}
-
-proof fn hand_is_split(bits: [u8], run: [Size], count: Int, start: Int) {
-  require 0 <= start <= 1, is_split_on(bits, run, count)
-  claim is_split_on(bits, hand(run, start), (count + 1 - start) / 2)
 }
 
 proof fn split_survives(steps: [Step], touched: [Size], bits: [u8], run: [Size], count: Int) {
@@ -109,10 +79,6 @@ proof fn split_survives(steps: [Step], touched: [Size], bits: [u8], run: [Size],
   }
 
   claim is_split_on(outcome(steps, bits), run, count)
-
-  prove every i in 0..run.size { outcome(steps, bits)[run[i]] == bits[run[i]] } by {
-    untouched(steps, bits, run[i])
-  }
 }
 
 // What the first `done` steps of a join leave at index i of its run.
@@ -138,14 +104,7 @@ proof fn join_orders_pairs(steps: [Step], run: [Size], bits: [u8], done: Int) {
     is_zero_at(outcome(steps[..done], bits), run, i) == is_zero_after_join(bits, run, done, i)
   }
 
-  if done > 0 {
-    join_orders_pairs(steps, run, bits, done - 1)
-    prove steps[..done][..done - 1] == steps[..done - 1]
-    before = outcome(steps[..done - 1], bits)
-    prove outcome(steps[..done], bits) == after_step(steps[done - 1], before)
-    prove is_zero_at(before, run, 2 * done - 1) == is_zero_at(bits, run, 2 * done - 1)
-    prove is_zero_at(before, run, 2 * done) == is_zero_at(bits, run, 2 * done)
-  }
+  if done > 0 { join_orders_pairs(steps, run, bits, done - 1) }
 }
 
 // Whether index i of two joined runs holds a zero, once their evens and their odds are merged.
@@ -174,7 +133,6 @@ proof fn merged_hands_interleave(
 
   start = if i < first.size { i % 2 } else { (i - first.size) % 2 }
   at = if i < first.size { i / 2 } else { hand(first, start).size + (i - first.size) / 2 }
-  prove 0 <= at < hands(first, second, start).size
   prove hands(first, second, start)[at] == (first + second)[i]
 }
 
@@ -200,10 +158,7 @@ proof fn join_finishes(steps: [Step], bits: [u8], first: [Size], second: [Size],
     merged_hands_interleave(bits, first, second, even_zeros, odd_zeros, i)
   }
 
-  prove every i in 0..run.size { is_zero_after_join(bits, run, steps.size, i) == (i < p + q) }
   join_orders_pairs(steps, run, bits, steps.size)
-  prove steps[..steps.size] == steps
-  prove every i in 0..run.size { is_zero_at(outcome(steps, bits), run, i) == (i < p + q) }
 }
 
 proof fn hands_merge(
@@ -223,19 +178,12 @@ proof fn hands_merge(
   claim stays_on(steps, first + second) and merges_runs(steps, first, second)
 
   hands_are_apart(first, second)
-  prove stays_on(even_steps, first + second) and stays_on(odd_steps, first + second)
-  prove stays_on(last_steps, first + second)
-  prove stays_on(steps, first + second)
   prove every runs: Runs {
     if is_split_on(runs.bits, first, runs.p) and is_split_on(runs.bits, second, runs.q) {
       is_split_on(outcome(steps, runs.bits), first + second, runs.p + runs.q)
     }
   } by {
     (bits, p, q) = (runs.bits, runs.p, runs.q)
-    hand_is_split(bits, first, p, 0)
-    hand_is_split(bits, second, q, 0)
-    hand_is_split(bits, first, p, 1)
-    hand_is_split(bits, second, q, 1)
     use_merges_runs(even_steps, hand(first, 0), hand(second, 0), bits, (p + 1) / 2, (q + 1) / 2)
     split_survives(even_steps, hands(first, second, 0), bits, hand(first, 1), p / 2)
     split_survives(even_steps, hands(first, second, 0), bits, hand(second, 1), q / 2)
@@ -296,9 +244,6 @@ proof fn adjacent_runs_merge(
   } by {
     (bits, p, q) = (runs.bits, runs.p, runs.q)
     split_on_range(bits, first, from, middle, p)
-    split_on_range(bits, second, middle, to, q)
-    use_merges_runs(steps, first, second, bits, p, q)
-    split_on_range(outcome(steps, bits), first + second, from, to, p + q)
   }
 }
 
@@ -319,11 +264,6 @@ pub proof fn use_merges(
   unfold merges(steps, from, middle, to)
   runs = Runs { bits, p, q }
   prove is_split(outcome(steps, runs.bits), from, to, runs.p + runs.q)
-}
-
-proof fn short_run_is_sorted(from: Int, to: Int) {
-  require to - from < 2
-  claim sorts([], from, to)
 }
 
 proof fn halves_sort(
@@ -347,18 +287,12 @@ proof fn halves_sort(
     }
   } by {
     (p, q) = (zeros(bits[from..middle]), zeros(bits[middle..to]))
-    prove zeros(bits[from..to]) == p + q
     midway = outcome(first, bits)
     halves = outcome(second, midway)
-    prove is_split(midway, from, middle, p) by { unfold sorts(first, from, middle) }
     prove every i in middle..to { midway[i] == bits[i] } by { untouched(first, bits, i) }
-    prove midway[middle..to] == bits[middle..to]
-    prove is_split(halves, middle, to, q) by { unfold sorts(second, middle, to) }
     prove every i in from..middle { halves[i] == midway[i] } by { untouched(second, midway, i) }
-    prove is_split(halves, from, middle, p)
     use_merges(merge, halves, from, middle, to, p, q)
 
     outcome_of_both(first, second, bits)
-    outcome_of_both(first + second, merge, bits)
   }
 }

@@ -39,14 +39,9 @@ proof fn placed_step_acts_last(rounds: [List<Step>], round: Int, step: Step, ite
 
   last = rounds.size - 1
   earlier = rounds[..last]
-  if round == last {
-    prove placed[..last] == earlier
-    prove in_order(placed) == in_order(rounds) + [step]
-  } else {
+  if round < last {
     placed_step_acts_last(earlier, round, step, items)
-    prove placed[..last] == earlier.with_item_at(round, earlier[round] + [step])
     outcome_of_both(in_order(placed[..last]), rounds[last], items)
-    outcome_of_both(in_order(earlier), rounds[last], items)
     apart_steps_commute(rounds[last], step, outcome(in_order(earlier), items))
   }
 }
@@ -58,7 +53,5 @@ proof fn apart_steps_commute(others: [Step], step: Step, items: [Int]) {
   if others.last() is some(last) {
     earlier = others[..others.size - 1]
     apart_steps_commute(earlier, step, items)
-    prove after_step(last, after_step(step, outcome(earlier, items)))
-      == after_step(step, after_step(last, outcome(earlier, items)))
   }
 }

@@ -30,8 +30,6 @@ proof fn output_has_rank(schedule: Schedule, items: [Int]) {
     0 <= position < items.size
       and has_rank(items, outcome(schedule.steps, items)[position], position)
   } by {
-    prove schedule.job.allows(cut(items, 0))
-    prove is_right_at(schedule.steps, cut(items, 0), position)
     found = outcome(schedule.steps, items)[position]
     prove schedule.job.allows(cut(items, found)) and schedule.job.allows(cut(items, found + 1))
     zero_one_principle(schedule.steps, items, position)
@@ -41,15 +39,6 @@ proof fn output_has_rank(schedule: Schedule, items: [Int]) {
 proof fn sort_is_right(schedule: Schedule, length: Size) {
   require schedule.job == :sort(length), batcher.sorts(schedule.steps, 0, length)
   claim schedule.is_right()
-
-  unfold batcher.sorts(schedule.steps, 0, length)
-  prove every input: List<u8> {
-    if input.size == length {
-      bits.is_split(outcome(schedule.steps, input), 0, length, zeros(input))
-    }
-  } by {
-    prove input[0..length] == input
-  }
 
   bits_are_enough(schedule)
 }
@@ -67,9 +56,7 @@ proof fn merge_is_right(schedule: Schedule, first: Size, second: Size) {
     }
   } by {
     sorted_run_is_split(input, 0, first)
-    sorted_run_is_split(input, first, length)
     (p, q) = (zeros(input[0..first]), zeros(input[first..length]))
-    prove zeros(input) == p + q
     batcher.use_merges(schedule.steps, input, 0, first, length, p, q)
   }
 

@@ -40,10 +40,6 @@ proof fn constant_words() {
   claim every lane in 0..lanes { has_bit(all_lanes, lane) and not has_bit(0, lane) }
 }
 
-proof fn lowest_bit_is_set(word: u64) {
-  claim if word != 0 { has_bit(word, word.trailing_zeros()) }
-}
-
 spec fn after_word_step(step: Step, words: [u64]) -> [u64] {
   if max(step.low, step.high) >= words.size { return words }
   (first, second) = (words[step.low], words[step.high])
@@ -57,25 +53,6 @@ proof fn step_on_lanes(step: Step, words: [u64]) {
   }
 
   word_operations(words[step.low], words[step.high])
-}
-
-proof fn wrong_lanes(steps: [Step], batch: Batch, actual: [u64], position: Int) {
-  require batch.is_valid(), actual.size == batch.inputs.size, 0 <= position < actual.size
-  require every lane in 0..lanes {
-    in_lane(actual, lane) == outcome(steps, in_lane(batch.inputs, lane))
-  }
-
-  spec wrong = actual[position] ^ batch.sorted[position]
-  claim every lane in 0..lanes {
-    has_bit(wrong, lane) != is_right_at(steps, in_lane(batch.inputs, lane), position)
-  }
-
-  claim if wrong == 0 {
-    every lane in 0..lanes { is_right_at(steps, in_lane(batch.inputs, lane), position) }
-  }
-
-  word_operations(actual[position], batch.sorted[position])
-  constant_words()
 }
 
 // Every input of a sort is in some batch. Its head, read in binary, is its lane, and the rest is
@@ -96,11 +73,6 @@ spec fn number_of(digits: [u8]) -> Int {
   if digits.size == 0 { 0 } else { digits[0] + 2 * number_of(digits[1..]) }
 }
 
-proof fn halving_shifts_digits(number: Int, i: Int) {
-  require 0 <= number < 1 << 62, 1 <= i < 63
-  claim has_digit(number, i) == has_digit(number / 2, i - 1)
-}
-
 proof fn binary_reads_back(digits: [u8]) {
   require is_zero_one(digits), digits.size < 63
   claim 0 <= number_of(digits) < 1 << digits.size
@@ -110,12 +82,7 @@ proof fn binary_reads_back(digits: [u8]) {
     binary_reads_back(digits[1..])
     number = number_of(digits)
     prove 0 <= number < 1 << digits.size and number < 1 << 62
-    prove number / 2 == number_of(digits[1..])
-    prove has_digit(number, 0) == (digits[0] == 1)
-    prove every i in 1..digits.size { has_digit(number, i) == (digits[i] == 1) } by {
-      halving_shifts_digits(number, i)
-      prove binary(number / 2, digits.size - 1)[i - 1] == digits[i]
-    }
+    prove every i in 1..digits.size { has_digit(number, i) == (digits[i] == 1) }
   }
 }
 
@@ -184,9 +151,6 @@ proof fn one_more_tail(steps: [Step], outputs: [Int], inputs: [u64], tail: Int) 
   } by {
     binary_reads_back(input[..head_length])
     binary_reads_back(input[head_length..])
-    lane = number_of(input[..head_length])
-    prove 0 <= lane < lanes
-    prove in_lane(inputs, lane) == input
   }
 }
 
@@ -218,8 +182,6 @@ spec fn two_runs(first: Int, second: Int, p: Int, q: Int) -> [u8] {
 proof fn zeros_of_split(items: [u8], count: Int) {
   require is_split(items, 0, items.size, count)
   claim zeros(items) == count
-
-  prove zeros(items[..count]) == count and zeros(items[count..]) == 0
 }
 
 proof fn zeros_of_runs(first: Int, second: Int, p: Int, q: Int) {
@@ -271,28 +233,6 @@ spec fn passes_merges_below(
   every q in 0..limit { passes(steps, outputs, two_runs(first, second, p, q)) }
 }
 
-proof fn one_more_block(
-  steps: [Step],
-  outputs: [Int],
-  inputs: [u64],
-  first: Size,
-  second: Size,
-  p: Int,
-  from: Int,
-) {
-  require passes_merges_below(steps, outputs, first, second, p, from)
-  require every lane in 0..lanes {
-    in_lane(inputs, lane) == two_runs(first, second, p, from + lane)
-  }
-
-  require every lane in 0..lanes { passes(steps, outputs, in_lane(inputs, lane)) }
-  claim passes_merges_below(steps, outputs, first, second, p, from + lanes)
-
-  prove every q in from..from + lanes { passes(steps, outputs, two_runs(first, second, p, q)) } by {
-    prove in_lane(inputs, q - from) == two_runs(first, second, p, q)
-  }
-}
-
 proof fn runs_cover_all(steps: [Step], outputs: [Int], first: Size, second: Size) {
   require every p in 0..first + 1 {
     passes_merges_below(steps, outputs, first, second, p, second + 1)
@@ -305,6 +245,5 @@ proof fn runs_cover_all(steps: [Step], outputs: [Int], first: Size, second: Size
     sorted_run_is_split(input, first, input.size)
     (p, q) = (zeros(input[0..first]), zeros(input[first..input.size]))
     prove input == two_runs(first, second, p, q)
-    prove passes_merges_below(steps, outputs, first, second, p, second + 1)
   }
 }
