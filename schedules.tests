@@ -361,3 +361,39 @@ test "a schedule of no items takes a table of no rows" {
   var rows = List<List<Int>>()
   expect sorting(0).apply_to_columns(edit rows) succeeds
 }
+
+test "the positions that are compared don't depend on the values" (values: [Int; 9]) {
+  median = selecting(9, [4])
+
+  // The items are indexes into `values`, and `order` follows where each one has got to.
+  var items = List.filled_by(9, i => i), order = List.filled_by(9, i => i), seen = List<Step>()
+  median.apply_with(edit items, (a, b) => {
+    (high, low) = (order.find(a) else panic("lost"), order.find(b) else panic("lost"))
+    seen.push(Step { low, high })
+    if values[a] < values[b] { order.swap(low, high) }
+    values[a] < values[b]
+  })
+
+  expect seen == median.steps and items == order
+}
+
+test "long schedules agree with the standard sort" {
+  var rng = random.new(2)
+  given = List.filled_by(each(1000, 1025), _ => rng.below(500))
+  var whole = copy given
+  var selected = copy given
+  var merged = given[..333].sorted() + given[333..].sorted()
+  sorting(given.size).apply_with(edit whole, (a, b) => a < b)
+  selecting(given.size, [500]).apply(edit selected)
+  merging(333, given.size - 333).apply(edit merged)
+  expect whole == given.sorted() and merged == whole and selected[500] == whole[500]
+}
+
+test "failures say what was wrong" {
+  expect "{InvalidStep { index: 2, step: Step { low: 1, high: 3 }, length: 3 }}"
+    == "step 2 compares 1 with 3, but needs two different positions below 3"
+  expect "{NotAnOutput { position: -1 }}" == "position -1 isn't one of the schedule's outputs"
+  expect "{WrongLength { expected: 9, actual: 8 }}" == "the schedule takes 9 items, not 8"
+  expect "{UnevenRow { index: 2 }}" == "row 2 isn't as long as row 0"
+  expect "{TooLarge { max_work: 5 }}" == "checking the schedule would exceed max_work, which is 5"
+}
