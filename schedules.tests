@@ -350,6 +350,57 @@ test "a column keeps its NaN, and the item that it meets" {
   expect rows[0][0].is_nan() and rows[1][0] == 2.0 and rows[0][1] == 1.0 and rows[1][1].is_nan()
 }
 
+// The two zeros tie, and a NaN is neither before nor after anything, yet all of these differ.
+const awkward_floats = [0.0, -0.0, 1.0, -1.0, 0.0 / 0.0]
+
+type Awkward = Int where 0 <= it < 5
+
+fn bits_of(items: [F64]) -> List<u64> { items.map(item => item.bits()) }
+
+// Returns the items as `apply`, `apply_with` and `apply_to_columns` each leave them.
+fn applied_each_way<T: Ordered + Plain>(schedule: Schedule, given: [T]) -> List<List<T>> {
+  var selected = copy given, swapped = copy given
+  schedule.apply(edit selected)
+  schedule.apply_with(edit swapped, (a, b) => a < b)
+
+  // This many columns reach both the vector code and the loop that finishes it.
+  var rows = given.map(item => List.filled(67, item))
+  schedule.apply_to_columns(edit rows)
+  [selected, swapped, rows.map(row => row[0]), rows.map(row => row[66])]
+}
+
+test "two items that tie but differ both stay where they are" {
+  given = each([0.0, -0.0], [-0.0, 0.0])
+  for items in applied_each_way(sorting(2), given) { expect bits_of(items) == bits_of(given) }
+}
+
+test "so do two records that tie but differ" {
+  for items in applied_each_way(sorting(2), [(7, 0.0), (7, -0.0)]) {
+    expect bits_of(items.map(item => item.1)) == bits_of([0.0, -0.0])
+  }
+}
+
+test "no steps lose or repeat a float, even among ties and NaNs" (
+  pairs: List<(Position, Position)>,
+  picks: [Awkward; few],
+) {
+  schedule = arbitrary(:sort(few), pairs)
+  given = picks.map(pick => awkward_floats[pick])
+  var expected = copy given
+  for step in schedule.steps {
+    if expected[step.high] < expected[step.low] { expected.swap(step.low, step.high) }
+  }
+
+  for items in applied_each_way(schedule, given) {
+    expect bits_of(items).sorted() == bits_of(given).sorted()
+    expect bits_of(items) == bits_of(expected)
+  }
+}
+
+test "every way of applying a schedule finds a median of bytes" (given: [u8; 9]) {
+  for items in applied_each_way(selecting(9, [4]), given) { expect items[4] == given.sorted()[4] }
+}
+
 test "a table of the wrong shape is refused, and left as it was" {
   var rows: List<List<Int>> = [[3, 3], [2, 2], [1]]
   expect sorting(2).apply_to_columns(edit rows) fails WrongLength { expected: 2, actual: 3 }
