@@ -8,7 +8,9 @@ import ./batcher
 import ./bits { cut, is_right_at, is_zero_one, sorted_run_is_split, zero_one_principle, zeros }
 import ./columns
 import ./rounds
-import ./steps { all_fit, compare_and_select, compare_and_swap, has_rank, is_in_order, outcome }
+import ./steps {
+  all_fit, compare_and_select, compare_and_swap, has_rank, is_in_order, outcome, outcome_by,
+}
 import ./trim
 import ./zero_one
 
@@ -197,6 +199,10 @@ pub fn Schedule.apply<T: Ordered + Copy>(self, edit items: [T]) fails WrongLengt
 pub fn Schedule.apply_with<T: Any>(self, edit items: [T], is_before: fn(T, T) -> Bool)
     fails WrongLength {
   claim succeeds == (items.size == @length())
+  claim identical(
+    items,
+    if succeeds { outcome_by(@steps, old items, is_before) } else { old items },
+  )
   claim is_permutation(items, old items)
 
   // Each step is taken once and in order, whatever the items are.

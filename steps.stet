@@ -6,12 +6,18 @@ pub data Step { low: Size, high: Size }
 
 // Swaps the step's two items if they're out of order.
 pub inline fn compare_and_swap<T: Any>(step: Step, edit items: [T], is_before: fn(T, T) -> Bool) {
+  proved require fits(step, items.size)
+  claim identical(items, after_step_by(step, old items, is_before))
+
   if is_before(items[step.high], items[step.low]) { items.swap(step.low, step.high) }
 }
 
 // Does the same by writing both positions every time. For numbers that takes no branch, and so is
 // about four times as fast on unpredictable data.
 pub inline fn compare_and_select<T: Ordered + Copy>(step: Step, edit items: [T]) {
+  proved require fits(step, items.size)
+  claim identical(items, after_step(step, old items))
+
   (first, second) = (items[step.low], items[step.high])
   items[step.low] = copy if second < first { second } else { first }
   items[step.high] = copy if second < first { first } else { second }
@@ -40,6 +46,24 @@ pub spec fn outcome<T: Exact + Ordered>(steps: [Step], items: [T]) -> [T] {
 
   last = steps.last() else return items
   after_step(last, outcome(steps[..steps.size - 1], items))
+}
+
+// The same two definitions, for an order that the caller chooses.
+pub spec fn after_step_by<T: Any>(step: Step, items: [T], is_before: fn(T, T) -> Bool) -> [T] {
+  claim result.size == items.size
+
+  if fits(step, items.size) and is_before(items[step.high], items[step.low]) {
+    items.swapped(step.low, step.high)
+  } else {
+    items
+  }
+}
+
+pub spec fn outcome_by<T: Any>(steps: [Step], items: [T], is_before: fn(T, T) -> Bool) -> [T] {
+  claim result.size == items.size
+
+  last = steps.last() else return items
+  after_step_by(last, outcome_by(steps[..steps.size - 1], items, is_before), is_before)
 }
 
 // Whether the items at from..to are sorted.
