@@ -7,6 +7,7 @@ part proofs/schedules
 import ./batcher
 import ./bits { cut, is_right_at, is_zero_one, sorted_run_is_split, zero_one_principle, zeros }
 import ./columns
+import ./orders { has_rank_by, is_in_order_by }
 import ./rounds
 import ./steps {
   all_fit, compare_and_select, compare_and_swap, has_rank, is_in_order, outcome, outcome_by,
@@ -189,6 +190,10 @@ pub fn Schedule.apply<T: Ordered + Copy>(self, edit items: [T]) fails WrongLengt
   claim succeeds == (items.size == @length())
   claim identical(items, if succeeds { outcome(@steps, old items) } else { old items })
   claim is_permutation(items, old items)
+  claim if succeeds and @is_right() { @has_right_outputs(old items, items, (a, b) => a < b) } by {
+    orders.outcome_by_less(@steps, old items)
+    right_in_any_order(self, old items, (a, b) => a < b)
+  }
 
   @require_length(items.size)
   for step in @steps { compare_and_select(step, edit items) }
@@ -204,6 +209,9 @@ pub fn Schedule.apply_with<T: Any>(self, edit items: [T], is_before: fn(T, T) ->
     if succeeds { outcome_by(@steps, old items, is_before) } else { old items },
   )
   claim is_permutation(items, old items)
+  claim if succeeds and @is_right() { @has_right_outputs(old items, items, is_before) } by {
+    right_in_any_order(self, old items, is_before)
+  }
 
   // Each step is taken once and in order, whatever the items are.
   claim before compare_and_swap(step, _, _) { @steps.get(compare_and_swap.calls.size) == step }
@@ -309,6 +317,30 @@ pub spec fn Schedule.is_right(self) -> Bool {
         0 <= position < items.size and has_rank(items, outcome(@steps, items)[position], position)
       }
     }
+  }
+}
+
+// Whether these items are an input that the job has to handle, in this order. An order has to be
+// one that items can be sorted by, which `<` isn't if there's a NaN among them.
+pub spec fn Job.allows_by<T: Any>(self, items: [T], is_before: fn(T, T) -> Bool) -> Bool {
+  is_strict_weak_order(items, is_before) and match self {
+    :sort(length) => items.size == length
+    :merge(first, second) => items.size == first + second
+      and is_in_order_by(items, 0, first, is_before)
+      and is_in_order_by(items, first, items.size, is_before)
+  }
+}
+
+// Whether each output of `applied` has the item that sorting `given` would put there, or one that
+// ties with it. Nothing is asked if the job doesn't allow that input.
+pub spec fn Schedule.has_right_outputs<T: Any>(
+  self,
+  given: [T],
+  applied: [T],
+  is_before: fn(T, T) -> Bool,
+) -> Bool {
+  not @job.allows_by(given, is_before) or every position in @outputs {
+    0 <= position < applied.size and has_rank_by(given, applied[position], position, is_before)
   }
 }
 

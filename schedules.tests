@@ -68,6 +68,26 @@ test "a merging schedule agrees with the standard sort" (first: List<Int>, secon
   expect items == (first + second).sorted()
 }
 
+// With only three keys most items tie, and the tags tell those apart.
+type Key = Int where 0 <= it < 3
+
+fn is_key_greater(a: (Key, Text), b: (Key, Text)) -> Bool { a.0 > b.0 }
+
+test "built schedules follow the caller's order, and keep items that tie in it" (
+  first: List<(Key, Text)>,
+  second: List<(Key, Text)>,
+) {
+  given = first + second
+  keys = given.map(item => item.0).sorted().reversed()
+  var whole = copy given
+  var merged = first.sorted().reversed() + second.sorted().reversed()
+  sorting(given.size).apply_with(edit whole, is_key_greater)
+  merging(first.size, second.size).apply_with(edit merged, is_key_greater)
+  for items in [whole, merged] {
+    expect items.map(item => item.0) == keys and items.sorted() == given.sorted()
+  }
+}
+
 test "sorts take as many steps as Knuth gives for Batcher's method" {
   expect List.filled_by(17, length => sorting(length).steps.size)
     == [0, 0, 1, 3, 5, 9, 12, 16, 19, 26, 31, 37, 41, 48, 53, 59, 63]

@@ -62,3 +62,24 @@ proof fn merge_is_right(schedule: Schedule, first: Size, second: Size) {
 
   bits_are_enough(schedule)
 }
+
+proof fn right_in_any_order<T: Any>(schedule: Schedule, items: [T], is_before: fn(T, T) -> Bool) {
+  require schedule.is_right(), items.size <= 1 << 48
+  claim schedule.has_right_outputs(items, outcome_by(schedule.steps, items, is_before), is_before)
+
+  if schedule.job.allows_by(items, is_before) {
+    keys = orders.keys_of(items, is_before)
+    orders.keys_keep_order(items, is_before)
+    prove schedule.job.allows(keys)
+    prove every position in schedule.outputs {
+      has_rank_by(
+        items,
+        outcome_by(schedule.steps, items, is_before)[position],
+        position,
+        is_before,
+      )
+    } by {
+      orders.rank_follows_key(schedule.steps, keys, items, position, is_before)
+    }
+  }
+}
