@@ -5,6 +5,9 @@
 
 import ./steps { Step, after_step, after_step_by, fits, has_rank, is_in_order, outcome, outcome_by }
 
+// The order that `apply` uses.
+pub spec fn is_less<T: Ordered>(a: T, b: T) -> Bool { a < b }
+
 // Whether sorting the items would put this value, or one that ties with it, at the index `rank`.
 pub spec fn has_rank_by<T: Any>(
   items: [T],
@@ -151,7 +154,7 @@ pub proof fn rank_follows_key<T: Any>(
 }
 
 pub proof fn outcome_by_less<T: Ordered>(steps: [Step], items: [T]) {
-  claim identical(outcome(steps, items), outcome_by(steps, items, (a, b) => a < b))
+  claim identical(outcome(steps, items), outcome_by(steps, items, is_less))
 
   if steps.size > 0 { outcome_by_less(steps[..steps.size - 1], items) }
 }

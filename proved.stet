@@ -1,5 +1,6 @@
 // This file is only here for its proofs. They follow whole uses of the package, from building a
 // schedule to reading its outputs, and compare those with the standard sort.
+import ./orders { has_rank_by, is_less }
 import ./schedules
 import ./steps { has_rank }
 
@@ -51,5 +52,103 @@ proof fn rank_is_sorted_index(items: [Int], sorted: [Int], value: Int, rank: Int
     prove sorted[..rank + 1].count(item => item < value) == rank + 1
   } else if sorted[rank] > value {
     prove sorted[rank..].count(item => item <= value) == 0
+  }
+}
+
+// A generic function is only proved for the types that it's called with. So these call it with
+// those that a filter has, with text, and with records in any order that a caller may choose.
+
+pub fn select_byte(given: [u8], rank: Int) -> u8 {
+  claim succeeds == (0 <= rank < given.size)
+  claim if succeeds { result == given.sorted()[rank] }
+
+  select_item(given, rank)
+}
+
+pub fn select_f32(given: [F32], rank: Int) -> F32 {
+  claim succeeds == (0 <= rank < given.size)
+  claim if succeeds and given.all(item => not item.is_nan()) { result == given.sorted()[rank] }
+
+  select_item(given, rank)
+}
+
+pub fn select_f64(given: [F64], rank: Int) -> F64 {
+  claim succeeds == (0 <= rank < given.size)
+  claim if succeeds and given.all(item => not item.is_nan()) { result == given.sorted()[rank] }
+
+  select_item(given, rank)
+}
+
+pub fn select_text(given: [Text], rank: Int) -> Text {
+  claim succeeds == (0 <= rank < given.size)
+  claim if succeeds { result == given.sorted()[rank] }
+
+  select_item(given, rank)
+}
+
+fn select_item<T: Ordered + Copy>(given: [T], rank: Int) -> T {
+  claim succeeds == (0 <= rank < given.size)
+  claim if succeeds {
+    any item in given { identical(item, result) }
+  }
+
+  claim if succeeds and is_strict_weak_order(given, is_less) {
+    not (result < given.sorted()[rank]) and not (given.sorted()[rank] < result)
+  }
+
+  var items = copy given
+  schedule = schedules.selecting(items.size, [rank])
+  schedule.apply(edit items)
+  prove schedule.has_right_outputs(given, items, is_less)
+  proof if is_strict_weak_order(given, is_less) {
+    prove schedule.job.allows_by(given, is_less)
+    prove schedule.outputs.has(rank)
+    rank_is_tied(given, given.sorted(), items[rank], rank, is_less)
+  }
+
+  items[rank]
+}
+
+// An item that owns memory, and that has no order of its own.
+pub data Reading { sensor: Text, level: F64 }
+
+pub fn sort_with(given: [Reading], is_before: fn(Reading, Reading) -> Bool) -> List<Reading> {
+  claim succeeds and is_permutation(result, given)
+  claim if succeeds and is_strict_weak_order(given, is_before) { result.sorted(is_before) }
+
+  var items = copy given
+  schedules.sorting(items.size).apply_with(edit items, is_before)
+  proof if is_strict_weak_order(given, is_before) { ranks_are_sorted(given, items, is_before) }
+  items
+}
+
+proof fn ranks_are_sorted(
+  given: [Reading],
+  items: [Reading],
+  is_before: fn(Reading, Reading) -> Bool,
+) {
+  require is_strict_weak_order(given, is_before), is_permutation(items, given)
+  require every rank in 0..items.size { has_rank_by(given, items[rank], rank, is_before) }
+  claim items.sorted(is_before)
+}
+
+proof fn rank_is_tied<T: Any>(
+  items: [T],
+  sorted: [T],
+  value: T,
+  rank: Int,
+  is_before: fn(T, T) -> Bool,
+) {
+  require is_strict_weak_order(items, is_before), any item in items { identical(item, value) }
+  require has_rank_by(items, value, rank, is_before),
+    is_permutation(sorted, items),
+    0 <= rank < sorted.size
+  require sorted.sorted(is_before)
+  claim not is_before(sorted[rank], value) and not is_before(value, sorted[rank])
+
+  if is_before(sorted[rank], value) {
+    prove sorted[..rank + 1].count(item => is_before(item, value)) == rank + 1
+  } else if is_before(value, sorted[rank]) {
+    prove sorted[rank..].count(item => not is_before(value, item)) == 0
   }
 }

@@ -7,7 +7,7 @@ part proofs/schedules
 import ./batcher
 import ./bits { cut, is_right_at, is_zero_one, sorted_run_is_split, zero_one_principle, zeros }
 import ./columns
-import ./orders { has_rank_by, is_in_order_by }
+import ./orders { has_rank_by, is_in_order_by, is_less }
 import ./rounds
 import ./steps {
   all_fit, compare_and_select, compare_and_swap, has_rank, is_in_order, outcome, outcome_by,
@@ -190,9 +190,9 @@ pub fn Schedule.apply<T: Ordered + Copy>(self, edit items: [T]) fails WrongLengt
   claim succeeds == (items.size == @length())
   claim identical(items, if succeeds { outcome(@steps, old items) } else { old items })
   claim is_permutation(items, old items)
-  claim if succeeds and @is_right() { @has_right_outputs(old items, items, (a, b) => a < b) } by {
+  claim if succeeds and @is_right() { @has_right_outputs(old items, items, is_less) } by {
     orders.outcome_by_less(@steps, old items)
-    right_in_any_order(self, old items, (a, b) => a < b)
+    right_in_any_order(self, old items, is_less)
   }
 
   @require_length(items.size)
@@ -321,7 +321,7 @@ pub spec fn Schedule.is_right(self) -> Bool {
 }
 
 // Whether these items are an input that the job has to handle, in this order. An order has to be
-// one that items can be sorted by, which `<` isn't if there's a NaN among them.
+// one that items can be sorted by, which `<` may not be if there's a NaN among them.
 pub spec fn Job.allows_by<T: Any>(self, items: [T], is_before: fn(T, T) -> Bool) -> Bool {
   is_strict_weak_order(items, is_before) and match self {
     :sort(length) => items.size == length
