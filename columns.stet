@@ -1,29 +1,107 @@
 // Applies steps to many inputs at once, which are the columns of a table.
 
-import ./steps { Step }
+part proofs/columns
+
+import ./steps { Step, after_step, all_fit, fits, outcome }
 
 // Every step is taken on this many columns before the next ones are started, so that their items
 // stay in the processor's cache.
 const block_width = 512
 
-// Every row has to be `width` items long.
+// Takes the steps on every column.
 pub simd fn apply<T: Ordered + Plain>(steps: [Step], edit rows: [List<T>], width: Size) {
-  for from in 0..width by block_width {
-    to = min(from + block_width, width)
-    for step in steps {
-      rows.edit_two(step.low, step.high, (edit lows, edit highs) => {
-        order_pairs(edit lows[from..to], edit highs[from..to])
-      })
-    }
+  proved require all_fit(steps, rows.size), has_width(rows, width)
+  claim took_steps(steps, old rows, rows, width, 0, width)
+
+  for block in 0..width.ceil_div(block_width) {
+    invariant took_steps(steps, old rows, rows, width, 0, min(block * block_width, width))
+
+    from = block * block_width
+    apply_to_block(steps, edit rows, from, min(from + block_width, width))
   }
+}
+
+inline fn apply_to_block<T: Ordered + Plain>(
+  steps: [Step],
+  edit rows: [List<T>],
+  from: Size,
+  to: Size,
+) {
+  spec width = width_of(old rows)
+  proved require all_fit(steps, rows.size),
+    has_width(rows, width),
+    from <= to,
+    rows.size == 0 or to <= width
+  claim took_steps(steps, old rows, rows, width, from, to)
+
+  for done, step in steps {
+    invariant took_steps(steps[..done], old rows, rows, width, from, to)
+
+    spec before = rows
+    take_step(step, edit rows, from, to)
+    proof one_more_step(steps[..done + 1], old rows, before, rows, width, from, to)
+  }
+}
+
+inline fn take_step<T: Ordered + Plain>(step: Step, edit rows: [List<T>], from: Size, to: Size) {
+  spec width = width_of(old rows)
+  proved require fits(step, rows.size), has_width(rows, width), from <= to <= width
+  claim took_step(step, old rows, rows, width, from, to)
+
+  rows.edit_two(step.low, step.high, (edit lows, edit highs) => {
+    order_pairs(edit lows[from..to], edit highs[from..to])
+  })
 }
 
 inline fn order_pairs<T: Ordered + Plain>(edit lows: [T], edit highs: [T]) {
   require lows.size == highs.size
+  claim every i in 0..lows.size {
+    is_swapped = (old highs)[i] < (old lows)[i]
+    identical(lows[i], if is_swapped { (old highs)[i] } else { (old lows)[i] })
+      and identical(highs[i], if is_swapped { (old lows)[i] } else { (old highs)[i] })
+  }
 
   for i in 0..lows.size {
     (first, second) = (lows[i], highs[i])
     lows[i] = if second < first { second } else { first }
     highs[i] = if second < first { first } else { second }
   }
+}
+
+pub spec fn width_of<T: Exact>(rows: [List<T>]) -> Int {
+  if rows.size == 0 { 0 } else { rows[0].size }
+}
+
+pub spec fn has_width<T: Exact>(rows: [List<T>], width: Int) -> Bool {
+  every row in rows { row.size == width }
+}
+
+// The items at this index of each row.
+pub spec fn column<T: Exact>(rows: [List<T>], index: Int) -> [T] {
+  require every row in rows { 0 <= index < row.size }
+  claim result.size == rows.size
+  claim every position in 0..rows.size { identical(result[position], rows[position][index]) }
+
+  rows.map(row => row[index])
+}
+
+// Whether the steps have been taken on the columns from..to, and nothing else has changed.
+pub spec fn took_steps<T: Exact + Ordered>(
+  steps: [Step],
+  before: [List<T>],
+  after: [List<T>],
+  width: Int,
+  from: Int,
+  to: Int,
+) -> Bool {
+  after.size == before.size
+    and has_width(before, width)
+    and has_width(after, width)
+    and every index in 0..width {
+      given = column(before, index)
+      identical(
+        column(after, index),
+        if from <= index < to { outcome(steps, given) } else { given },
+      )
+    }
 }

@@ -1,8 +1,9 @@
 // This file is only here for its proofs. They follow whole uses of the package, from building a
 // schedule to reading its outputs, and compare those with the standard sort.
+import ./columns { column, has_width, width_of }
 import ./orders { has_rank_by, is_less }
 import ./schedules
-import ./steps { has_rank }
+import ./steps { has_rank, outcome }
 
 pub fn select(given: [Int], rank: Int) -> Int {
   claim succeeds == (0 <= rank < given.size)
@@ -107,6 +108,46 @@ fn select_item<T: Ordered + Copy>(given: [T], rank: Int) -> T {
   }
 
   items[rank]
+}
+
+// This is only here to have the next function proved for each of these types.
+pub fn select_in_columns(
+  ints: [List<Int>],
+  bytes: [List<u8>],
+  f32s: [List<F32>],
+  f64s: [List<F64>],
+  rank: Int,
+  index: Size,
+) -> (Int, u8, F32, F64) {
+  (
+    select_in_column(ints, rank, index),
+    select_in_column(bytes, rank, index),
+    select_in_column(f32s, rank, index),
+    select_in_column(f64s, rank, index),
+  )
+}
+
+// Whichever column is read, `apply_to_columns` has left it the item of this rank.
+fn select_in_column<T: Ordered + Plain>(given: [List<T>], rank: Int, index: Size) -> T {
+  require every row in given { index < row.size }
+  spec items = column(given, index)
+  claim succeeds == (0 <= rank < given.size and has_width(given, width_of(given)))
+  claim if succeeds and is_strict_weak_order(items, is_less) {
+    has_rank_by(items, result, rank, is_less)
+  }
+
+  var rows = copy given
+  schedule = schedules.selecting(rows.size, [rank])
+  schedule.apply_to_columns(edit rows)
+  proof schedules.outcome_is_right(schedule, items)
+  prove identical(column(rows, index), outcome(schedule.steps, items))
+  prove schedule.has_right_outputs(items, column(rows, index), is_less)
+  proof if is_strict_weak_order(items, is_less) {
+    prove schedule.job.allows_by(items, is_less)
+    prove schedule.outputs.has(rank)
+  }
+
+  rows[rank][index]
 }
 
 // An item that owns memory, and that has no order of its own.

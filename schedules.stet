@@ -6,7 +6,7 @@ part proofs/schedules
 
 import ./batcher
 import ./bits { cut, is_right_at, is_zero_one, sorted_run_is_split, zero_one_principle, zeros }
-import ./columns
+import ./columns { column, has_width, width_of }
 import ./orders { has_rank_by, is_in_order_by, is_less }
 import ./rounds
 import ./steps {
@@ -191,8 +191,7 @@ pub fn Schedule.apply<T: Ordered + Copy>(self, edit items: [T]) fails WrongLengt
   claim identical(items, if succeeds { outcome(@steps, old items) } else { old items })
   claim is_permutation(items, old items)
   claim if succeeds and @is_right() { @has_right_outputs(old items, items, is_less) } by {
-    orders.outcome_by_less(@steps, old items)
-    right_in_any_order(self, old items, is_less)
+    outcome_is_right(self, old items)
   }
 
   @require_length(items.size)
@@ -232,6 +231,21 @@ UnevenRow is Shown {
 // handled by vector instructions, so this is by far the fastest way through many inputs.
 pub fn Schedule.apply_to_columns<T: Ordered + Plain>(self, edit rows: [List<T>])
     fails WrongLength | UnevenRow {
+  spec given_width = width_of(old rows)
+  claim succeeds == (rows.size == @length() and has_width(old rows, given_width))
+  claim if fails { identical(rows, old rows) }
+  claim if succeeds {
+    has_width(rows, given_width) and every index in 0..given_width {
+      identical(column(rows, index), outcome(@steps, column(old rows, index)))
+    }
+  }
+
+  claim if succeeds {
+    every index in 0..given_width { is_permutation(column(rows, index), column(old rows, index)) }
+  } by {
+    steps.outcome_keeps_items(@steps, column(old rows, index))
+  }
+
   @require_length(rows.size)
   if rows.is_empty() { return }
 
@@ -361,4 +375,13 @@ pub spec fn Schedule.has_outputs(self, positions: [Int]) -> Bool {
 
 pub spec fn Schedule.has_every_output(self) -> Bool {
   every position in 0..@job.length() { @outputs.has(position) }
+}
+
+// A right schedule is right for any type that has `<`, so it's right for each column of a table.
+pub proof fn outcome_is_right<T: Ordered>(schedule: Schedule, items: [T]) {
+  require schedule.is_right(), items.size <= 1 << 48
+  claim schedule.has_right_outputs(items, outcome(schedule.steps, items), is_less)
+
+  orders.outcome_by_less(schedule.steps, items)
+  right_in_any_order(schedule, items, is_less)
 }

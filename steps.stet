@@ -81,3 +81,9 @@ pub proof fn outcome_of_both<T: Exact + Ordered>(first: [Step], second: [Step], 
 
   if second.size > 0 { outcome_of_both(first, second[..second.size - 1], items) }
 }
+
+pub proof fn outcome_keeps_items<T: Exact + Ordered>(steps: [Step], items: [T]) {
+  claim is_permutation(outcome(steps, items), items)
+
+  if steps.size > 0 { outcome_keeps_items(steps[..steps.size - 1], items) }
+}
