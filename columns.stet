@@ -13,8 +13,19 @@ pub simd fn apply<T: Ordered + Plain>(steps: [Step], edit rows: [List<T>], width
   proved require all_fit(steps, rows.size), has_width(rows, width)
   claim took_steps(steps, old rows, rows, width, 0, width)
 
+  // Each block is visited once and in order.
+  claim before apply_to_block(taken, _, start, end) {
+    taken == steps
+      and start == apply_to_block.calls.size * block_width
+      and end == min(start + block_width, width)
+  }
+
+  claim apply_to_block.calls.size == width.ceil_div(block_width)
+  claim order_pair.calls.size == steps.size * width
+
   for block in 0..width.ceil_div(block_width) {
     invariant took_steps(steps, old rows, rows, width, 0, min(block * block_width, width))
+    invariant order_pair.calls.size == steps.size * min(block * block_width, width)
 
     from = block * block_width
     apply_to_block(steps, edit rows, from, min(from + block_width, width))
@@ -34,8 +45,17 @@ inline fn apply_to_block<T: Ordered + Plain>(
     rows.size == 0 or to <= width
   claim took_steps(steps, old rows, rows, width, from, to)
 
+  // Each step is taken once and in order, on the whole block.
+  claim before take_step(step, _, start, end) {
+    steps.get(take_step.calls.size) == step and start == from and end == to
+  }
+
+  claim take_step.calls.size == steps.size
+  claim order_pair.calls.size == steps.size * (to - from)
+
   for done, step in steps {
     invariant took_steps(steps[..done], old rows, rows, width, from, to)
+    invariant order_pair.calls.size == done * (to - from)
 
     spec before = rows
     take_step(step, edit rows, from, to)
@@ -47,6 +67,7 @@ inline fn take_step<T: Ordered + Plain>(step: Step, edit rows: [List<T>], from: 
   spec width = width_of(old rows)
   proved require fits(step, rows.size), has_width(rows, width), from <= to <= width
   claim took_step(step, old rows, rows, width, from, to)
+  claim order_pair.calls.size == to - from
 
   rows.edit_two(step.low, step.high, (edit lows, edit highs) => {
     order_pairs(edit lows[from..to], edit highs[from..to])
@@ -61,11 +82,19 @@ inline fn order_pairs<T: Ordered + Plain>(edit lows: [T], edit highs: [T]) {
       and identical(highs[i], if is_swapped { (old lows)[i] } else { (old highs)[i] })
   }
 
-  for i in 0..lows.size {
-    (first, second) = (lows[i], highs[i])
-    lows[i] = if second < first { second } else { first }
-    highs[i] = if second < first { first } else { second }
-  }
+  // Each pair is compared once and in order.
+  claim before order_pair(_, _, i) { i == order_pair.calls.size }
+  claim order_pair.calls.size == lows.size
+
+  for i in 0..lows.size { order_pair(edit lows, edit highs, i) }
+}
+
+inline fn order_pair<T: Ordered + Plain>(edit lows: [T], edit highs: [T], i: Size) {
+  require i < lows.size, i < highs.size
+
+  (first, second) = (lows[i], highs[i])
+  lows[i] = if second < first { second } else { first }
+  highs[i] = if second < first { first } else { second }
 }
 
 pub spec fn width_of<T: Exact>(rows: [List<T>]) -> Int {

@@ -194,6 +194,10 @@ pub fn Schedule.apply<T: Ordered + Copy>(self, edit items: [T]) fails WrongLengt
     outcome_is_right(self, old items)
   }
 
+  // Each step is taken once and in order, whatever the items are.
+  claim before compare_and_select(step, _) { @steps.get(compare_and_select.calls.size) == step }
+  claim if succeeds { compare_and_select.calls.size == @steps.size }
+
   @require_length(items.size)
   for step in @steps { compare_and_select(step, edit items) }
 }
@@ -245,6 +249,14 @@ pub fn Schedule.apply_to_columns<T: Ordered + Plain>(self, edit rows: [List<T>])
   } by {
     steps.outcome_keeps_items(@steps, column(old rows, index))
   }
+
+  // Each step is taken once on each column, whatever the items are. The claims in columns.stet give
+  // the order.
+  claim before columns.apply(taken, _, columns_wide) {
+    taken == @steps and columns_wide == given_width
+  }
+
+  claim if succeeds { columns.order_pair.calls.size == @steps.size * given_width }
 
   @require_length(rows.size)
   if rows.is_empty() { return }
