@@ -1,0 +1,59 @@
+#!/usr/bin/env python3
+"""Checks that the optimized `apply` and `apply_to_columns` do the same work whatever the values.
+
+The claims count calls of the functions that take a step, so they can't see a bare `<` or `==` that
+decides something elsewhere. That would change how many instructions run, which valgrind counts
+exactly. The medians are checked too, since the tests in Stet don't run the vector code.
+"""
+import os
+import random
+import re
+import shutil
+import statistics
+import subprocess
+import sys
+import tempfile
+from pathlib import Path
+
+WIDTH = 1100  # Two whole blocks of columns, and part of a third.
+SIZE = 9 * WIDTH
+
+rng = random.Random(1)
+SIGNALS = {
+    "all equal": [7] * SIZE,
+    "rising": [i * 256 // SIZE for i in range(SIZE)],
+    "falling": [255 - i * 256 // SIZE for i in range(SIZE)],
+    "many ties": [rng.randrange(2) for _ in range(SIZE)],
+    "random": [rng.randrange(256) for _ in range(SIZE)],
+}
+
+
+def count_instructions(folder, name, signal):
+    (folder / "signal").write_bytes(bytes(signal))
+    (folder / "medians").unlink(missing_ok=True)
+    run = subprocess.run(
+        ["valgrind", "--tool=callgrind", "--callgrind-out-file=profile", "./probe"],
+        cwd=folder, capture_output=True, text=True, timeout=120,
+    )
+    if run.returncode != 0:
+        sys.exit(f"the probe failed on {name}:\n{run.stderr}")
+
+    # There are three types of item, and two ways to apply the schedule.
+    medians = bytes(statistics.median(signal[column::WIDTH]) for column in range(WIDTH))
+    if (folder / "medians").read_bytes() != medians * 6:
+        sys.exit(f"the medians are wrong on {name}")
+
+    return int(re.search(r"Collected : (\d+)", run.stderr)[1])
+
+
+if not shutil.which("valgrind"):
+    Path(os.environ["SKIP_FILE"]).write_text("valgrind isn't installed")
+    sys.exit()
+
+with tempfile.TemporaryDirectory() as temporary:
+    folder = Path(temporary)
+    subprocess.run(["stet", "build", "probe/main.stet", "-o", folder / "probe"], check=True)
+    counts = {name: count_instructions(folder, name, signal) for name, signal in SIGNALS.items()}
+
+if len(set(counts.values())) != 1:
+    sys.exit(f"the instruction counts differ: {counts}")
