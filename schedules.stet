@@ -74,6 +74,10 @@ pub fn selecting(length: Size, ranks: [Int]) -> Schedule fails NotAnOutput {
     result.job == :sort(length) and result.has_outputs(ranks) and result.is_right()
   }
 
+  claim if succeeds {
+    result.steps == trim.linked_steps(sorting(length).steps, trim.marked(ranks, length))
+  }
+
   sorting(length).trimmed(ranks)
 }
 
@@ -137,6 +141,11 @@ pub fn Schedule.trimmed(self, wanted: [Int]) -> Schedule fails NotAnOutput {
   claim if succeeds { result.job == @job and result.has_outputs(wanted) }
   claim if succeeds and @is_right() { result.is_right() }
 
+  // A step stays exactly if a chain of later steps links it to a wanted output.
+  claim if succeeds {
+    result.steps == trim.linked_steps(@steps, trim.marked(wanted, @length()))
+  }
+
   // Every wanted output is unchanged, even if the schedule is a wrong one.
   claim if succeeds {
     every items: List<Int> {
@@ -154,6 +163,7 @@ pub fn Schedule.trimmed(self, wanted: [Int]) -> Schedule fails NotAnOutput {
   }
 
   is_wanted = marks(wanted, @length())
+  prove is_wanted == trim.marked(wanted, @length())
   Schedule {
     job: @job,
     steps: trim.needed_steps(@steps, is_wanted),

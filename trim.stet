@@ -8,6 +8,7 @@ import ./steps { Step, all_fit, outcome }
 pub fn needed_steps(steps: [Step], is_wanted: [Bool]) -> List<Step> {
   proved require all_fit(steps, is_wanted.size)
   claim all_fit(result, is_wanted.size)
+  claim result == linked_steps(steps, is_wanted)
   claim every items: List<Int> {
     if items.size == is_wanted.size {
       agree_on(is_wanted, outcome(result, items), outcome(steps, items))
@@ -20,6 +21,11 @@ pub fn needed_steps(steps: [Step], is_wanted: [Bool]) -> List<Step> {
   var is_needed = copy is_wanted, kept = List<Step>()
   for at, step in reverse steps {
     invariant needed(steps[..at], is_needed) + kept.reversed() == needed(steps, is_wanted)
+    invariant is_needed.size == is_wanted.size and every position in 0..is_wanted.size {
+      is_needed[position] == reaches(steps[at..], position, is_wanted)
+    }
+
+    invariant kept.reversed() == linked_steps(steps[at..], is_wanted)
 
     if is_needed[step.low] or is_needed[step.high] {
       is_needed[step.low] = true
@@ -31,6 +37,29 @@ pub fn needed_steps(steps: [Step], is_wanted: [Bool]) -> List<Step> {
   kept.reverse()
   prove kept == needed(steps, is_wanted)
   kept
+}
+
+// The steps whose items can reach a wanted position, in their order. This follows each step's items
+// forward, where the code works back from the outputs.
+pub spec fn linked_steps(steps: [Step], is_wanted: [Bool]) -> [Step] {
+  first = steps.first() else return []
+  later = linked_steps(steps[1..], is_wanted)
+  if reaches(steps, first.low, is_wanted) { [first] + later } else { later }
+}
+
+// Whether the item at this position would end up at a wanted one, if the right steps swapped.
+spec fn reaches(steps: [Step], position: Int, is_wanted: [Bool]) -> Bool {
+  first = steps.first() else return is_wanted.get(position) == true
+  if position == first.low or position == first.high {
+    reaches(steps[1..], first.low, is_wanted) or reaches(steps[1..], first.high, is_wanted)
+  } else {
+    reaches(steps[1..], position, is_wanted)
+  }
+}
+
+// Whether each position below the length is one of these.
+pub spec fn marked(positions: [Int], length: Size) -> [Bool] {
+  range_list(0, length).map(position => positions.has(position))
 }
 
 pub spec fn agree_on(is_wanted: [Bool], first: [Int], second: [Int]) -> Bool {
