@@ -9,6 +9,8 @@ pub fn group(steps: [Step], length: Size) -> List<List<Step>> {
   proved require all_fit(steps, length)
   claim every round in result { is_independent(round) }
   claim has_same_effect(result, steps)
+  claim has_same_steps(result, steps)
+  claim is_packed(result)
 
   var rounds = List<List<Step>>(), free_from = List.filled(length, Size(0))
   for done, step in steps {
@@ -16,10 +18,13 @@ pub fn group(steps: [Step], length: Size) -> List<List<Step>> {
 
     // A step only moves ahead of steps that share no position with it, which changes no result.
     invariant has_same_effect(rounds, steps[..done])
+    invariant has_same_steps(rounds, steps[..done])
+    invariant is_packed(rounds) and tracks_last_use(free_from, rounds)
 
     round = max(free_from[step.low], free_from[step.high])
     if round == rounds.size { rounds.push([]) }
     proof placing_keeps_effect(rounds, round, step, steps[..done])
+    proof placing_keeps_steps(rounds, round, step, steps[..done])
     rounds[round].push(step)
     free_from[step.low] = round + 1
     free_from[step.high] = round + 1
@@ -42,6 +47,27 @@ spec fn are_apart(a: Step, b: Step) -> Bool {
 // Whether taking the rounds in order always gives what taking the steps does.
 pub spec fn has_same_effect(rounds: [List<Step>], steps: [Step]) -> Bool {
   every items: List<Int> { outcome(in_order(rounds), items) == outcome(steps, items) }
+}
+
+// Whether the rounds hold just these steps, and each position meets its own in the same order.
+pub spec fn has_same_steps(rounds: [List<Step>], steps: [Step]) -> Bool {
+  is_permutation(in_order(rounds), steps) and every position: Size {
+    steps_on(in_order(rounds), position) == steps_on(steps, position)
+  }
+}
+
+spec fn steps_on(steps: [Step], position: Int) -> [Step] {
+  steps.filter(step => step.low == position or step.high == position)
+}
+
+// Whether no round is empty, and each step shares a position with one in the round just before it,
+// so that it couldn't go any earlier.
+pub spec fn is_packed(rounds: [List<Step>]) -> Bool {
+  (every round in rounds { round.size > 0 }) and every index in 1..rounds.size {
+    every step in rounds[index] {
+      any earlier in rounds[index - 1] { not are_apart(earlier, step) }
+    }
+  }
 }
 
 spec fn in_order(rounds: [List<Step>]) -> [Step] {

@@ -116,6 +116,7 @@ pub fn Schedule.length(self) -> Size { @job.length() }
 pub fn Schedule.rounds(self) -> List<List<Step>> {
   claim every round in result { rounds.is_independent(round) }
   claim rounds.has_same_effect(result, @steps)
+  claim rounds.has_same_steps(result, @steps) and rounds.is_packed(result)
 
   rounds.group(@steps, @length())
 }

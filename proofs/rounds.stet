@@ -12,6 +12,15 @@ spec fn tracks_use(free_from: [Size], rounds: [List<Step>]) -> Bool {
   }
 }
 
+// Whether each position is used in the round just before its `free_from`, if there is one.
+spec fn tracks_last_use(free_from: [Size], rounds: [List<Step>]) -> Bool {
+  every position, round in free_from {
+    round == 0
+      or (round <= rounds.size
+        and any step in rounds[round - 1] { step.low == position or step.high == position })
+  }
+}
+
 proof fn placing_keeps_effect(rounds: [List<Step>], round: Int, step: Step, steps: [Step]) {
   require 0 <= round < rounds.size, has_same_effect(rounds, steps)
   require every later in round..rounds.size {
@@ -53,5 +62,57 @@ proof fn apart_steps_commute(others: [Step], step: Step, items: [Int]) {
   if others.last() is some(last) {
     earlier = others[..others.size - 1]
     apart_steps_commute(earlier, step, items)
+  }
+}
+
+proof fn placing_keeps_steps(rounds: [List<Step>], round: Int, step: Step, steps: [Step]) {
+  require 0 <= round < rounds.size, has_same_steps(rounds, steps)
+  require every later in round..rounds.size {
+    every other in rounds[later] { are_apart(other, step) }
+  }
+
+  spec placed = rounds.with_item_at(round, rounds[round] + [step])
+  claim has_same_steps(placed, steps + [step])
+
+  prove every other in in_order(placed) + steps + [step] {
+    in_order(placed).count_of(other) == (steps + [step]).count_of(other)
+  } by {
+    placed_step_is_counted(rounds, round, step, other)
+    permutation_count_of(in_order(rounds), steps, other)
+  }
+
+  prove every position: Size {
+    steps_on(in_order(placed), position) == steps_on(steps + [step], position)
+  } by {
+    placed_step_is_met_last(rounds, round, step, position)
+  }
+}
+
+proof fn placed_step_is_counted(rounds: [List<Step>], round: Int, step: Step, other: Step) {
+  require 0 <= round < rounds.size
+
+  spec placed = rounds.with_item_at(round, rounds[round] + [step])
+  claim in_order(placed).count_of(other)
+    == in_order(rounds).count_of(other) + [step].count_of(other)
+
+  if round < rounds.size - 1 {
+    placed_step_is_counted(rounds[..rounds.size - 1], round, step, other)
+  }
+}
+
+proof fn placed_step_is_met_last(rounds: [List<Step>], round: Int, step: Step, position: Int) {
+  require 0 <= round < rounds.size
+  require every later in round..rounds.size {
+    every other in rounds[later] { are_apart(other, step) }
+  }
+
+  spec placed = rounds.with_item_at(round, rounds[round] + [step])
+  claim steps_on(in_order(placed), position)
+    == steps_on(in_order(rounds), position) + steps_on([step], position)
+
+  last = rounds.size - 1
+  if round < last {
+    placed_step_is_met_last(rounds[..last], round, step, position)
+    prove steps_on([step], position).size == 0 or steps_on(rounds[last], position).size == 0
   }
 }
