@@ -44,9 +44,19 @@ spec fn are_apart(a: Step, b: Step) -> Bool {
   a.low != b.low and a.low != b.high and a.high != b.low and a.high != b.high
 }
 
-// Whether taking the rounds in order always gives what taking the steps does.
+// Whether taking the rounds in order always gives what taking the steps does, for Ints, bytes
+// and floats.
 pub spec fn has_same_effect(rounds: [List<Step>], steps: [Step]) -> Bool {
-  every items: List<Int> { outcome(in_order(rounds), items) == outcome(steps, items) }
+  has_same_effect_on<Int>(rounds, steps)
+    and has_same_effect_on<u8>(rounds, steps)
+    and has_same_effect_on<F32>(rounds, steps)
+    and has_same_effect_on<F64>(rounds, steps)
+}
+
+spec fn has_same_effect_on<T: Ordered>(rounds: [List<Step>], steps: [Step]) -> Bool {
+  every items: List<T> {
+    identical(outcome(in_order(rounds), items), outcome(steps, items))
+  }
 }
 
 // Whether the rounds hold just these steps, and each position meets its own in the same order.

@@ -158,6 +158,11 @@ pub fn Schedule.trimmed(self, wanted: [Int]) -> Schedule fails NotAnOutput {
     }
   }
 
+  // That holds for bytes and floats too, down to the sign of a zero.
+  claim if succeeds {
+    trim.keeps_outputs(result.steps, @steps, trim.marked(wanted, @length()))
+  }
+
   is_output = marks(@outputs, @length())
   for position in wanted {
     if is_output.get(position) != true { fail NotAnOutput { position } }

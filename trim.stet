@@ -9,13 +9,7 @@ pub fn needed_steps(steps: [Step], is_wanted: [Bool]) -> List<Step> {
   proved require all_fit(steps, is_wanted.size)
   claim all_fit(result, is_wanted.size)
   claim result == linked_steps(steps, is_wanted)
-  claim every items: List<Int> {
-    if items.size == is_wanted.size {
-      agree_on(is_wanted, outcome(result, items), outcome(steps, items))
-    }
-  } by {
-    trimming_is_safe(steps, is_wanted, items)
-  }
+  claim keeps_outputs(result, steps, is_wanted)
 
   // Going back from the end, a position is needed if it's wanted or a later kept step reads it.
   var is_needed = copy is_wanted, kept = List<Step>()
@@ -36,6 +30,7 @@ pub fn needed_steps(steps: [Step], is_wanted: [Bool]) -> List<Step> {
 
   kept.reverse()
   prove kept == needed(steps, is_wanted)
+  proof needed_keeps_outputs(steps, is_wanted)
   kept
 }
 
@@ -62,10 +57,27 @@ pub spec fn marked(positions: [Int], length: Size) -> [Bool] {
   range_list(0, length).map(position => positions.has(position))
 }
 
-pub spec fn agree_on(is_wanted: [Bool], first: [Int], second: [Int]) -> Bool {
+// Whether the kept steps leave the same item at each wanted position as all the steps do, for Ints,
+// bytes and floats.
+pub spec fn keeps_outputs(kept: [Step], steps: [Step], is_wanted: [Bool]) -> Bool {
+  keeps_outputs_of<Int>(kept, steps, is_wanted)
+    and keeps_outputs_of<u8>(kept, steps, is_wanted)
+    and keeps_outputs_of<F32>(kept, steps, is_wanted)
+    and keeps_outputs_of<F64>(kept, steps, is_wanted)
+}
+
+spec fn keeps_outputs_of<T: Ordered>(kept: [Step], steps: [Step], is_wanted: [Bool]) -> Bool {
+  every items: List<T> {
+    if items.size == is_wanted.size {
+      agree_on(is_wanted, outcome(kept, items), outcome(steps, items))
+    }
+  }
+}
+
+spec fn agree_on<T: Exact>(is_wanted: [Bool], first: [T], second: [T]) -> Bool {
   first.size == is_wanted.size
     and second.size == is_wanted.size
     and every position in 0..is_wanted.size {
-      if is_wanted[position] { first[position] == second[position] }
+      if is_wanted[position] { identical(first[position], second[position]) }
     }
 }

@@ -29,22 +29,49 @@ proof fn placing_keeps_effect(rounds: [List<Step>], round: Int, step: Step, step
 
   claim has_same_effect(rounds.with_item_at(round, rounds[round] + [step]), steps + [step])
 
-  prove every items: List<Int> {
-    outcome(in_order(rounds.with_item_at(round, rounds[round] + [step])), items)
-      == outcome(steps + [step], items)
+  placing_keeps_effect_on<Int>(rounds, round, step, steps)
+  placing_keeps_effect_on<u8>(rounds, round, step, steps)
+  placing_keeps_effect_on<F32>(rounds, round, step, steps)
+  placing_keeps_effect_on<F64>(rounds, round, step, steps)
+}
+
+proof fn placing_keeps_effect_on<T: Ordered>(
+  rounds: [List<Step>],
+  round: Int,
+  step: Step,
+  steps: [Step],
+) {
+  require 0 <= round < rounds.size, has_same_effect_on<T>(rounds, steps)
+  require every later in round..rounds.size {
+    every other in rounds[later] { are_apart(other, step) }
+  }
+
+  spec placed = rounds.with_item_at(round, rounds[round] + [step])
+  claim has_same_effect_on<T>(placed, steps + [step])
+
+  prove every items: List<T> {
+    identical(outcome(in_order(placed), items), outcome(steps + [step], items))
   } by {
     placed_step_acts_last(rounds, round, step, items)
   }
 }
 
-proof fn placed_step_acts_last(rounds: [List<Step>], round: Int, step: Step, items: [Int]) {
+proof fn placed_step_acts_last<T: Exact + Ordered>(
+  rounds: [List<Step>],
+  round: Int,
+  step: Step,
+  items: [T],
+) {
   require 0 <= round < rounds.size
   require every later in round..rounds.size {
     every other in rounds[later] { are_apart(other, step) }
   }
 
   spec placed = rounds.with_item_at(round, rounds[round] + [step])
-  claim outcome(in_order(placed), items) == after_step(step, outcome(in_order(rounds), items))
+  claim identical(
+    outcome(in_order(placed), items),
+    after_step(step, outcome(in_order(rounds), items)),
+  )
 
   last = rounds.size - 1
   earlier = rounds[..last]
@@ -55,9 +82,12 @@ proof fn placed_step_acts_last(rounds: [List<Step>], round: Int, step: Step, ite
   }
 }
 
-proof fn apart_steps_commute(others: [Step], step: Step, items: [Int]) {
+proof fn apart_steps_commute<T: Exact + Ordered>(others: [Step], step: Step, items: [T]) {
   require every other in others { are_apart(other, step) }
-  claim outcome(others, after_step(step, items)) == after_step(step, outcome(others, items))
+  claim identical(
+    outcome(others, after_step(step, items)),
+    after_step(step, outcome(others, items)),
+  )
 
   if others.last() is some(last) {
     earlier = others[..others.size - 1]

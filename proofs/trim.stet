@@ -16,7 +16,30 @@ spec fn also_wanting(step: Step, is_wanted: [Bool]) -> [Bool] {
   is_wanted.with_item_at(step.low, true).with_item_at(step.high, true)
 }
 
-proof fn trimming_is_safe(steps: [Step], is_wanted: [Bool], items: [Int]) {
+proof fn needed_keeps_outputs(steps: [Step], is_wanted: [Bool]) {
+  require all_fit(steps, is_wanted.size)
+  claim keeps_outputs(needed(steps, is_wanted), steps, is_wanted)
+
+  needed_keeps_outputs_of<Int>(steps, is_wanted)
+  needed_keeps_outputs_of<u8>(steps, is_wanted)
+  needed_keeps_outputs_of<F32>(steps, is_wanted)
+  needed_keeps_outputs_of<F64>(steps, is_wanted)
+}
+
+proof fn needed_keeps_outputs_of<T: Ordered>(steps: [Step], is_wanted: [Bool]) {
+  require all_fit(steps, is_wanted.size)
+  claim keeps_outputs_of<T>(needed(steps, is_wanted), steps, is_wanted)
+
+  prove every items: List<T> {
+    if items.size == is_wanted.size {
+      agree_on(is_wanted, outcome(needed(steps, is_wanted), items), outcome(steps, items))
+    }
+  } by {
+    trimming_is_safe(steps, is_wanted, items)
+  }
+}
+
+proof fn trimming_is_safe<T: Exact + Ordered>(steps: [Step], is_wanted: [Bool], items: [T]) {
   require all_fit(steps, items.size), is_wanted.size == items.size
   claim agree_on(is_wanted, outcome(needed(steps, is_wanted), items), outcome(steps, items))
 
