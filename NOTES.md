@@ -21,3 +21,4 @@
 - A check judges only a schedule's outputs, so a trimmed one isn't blamed for its other positions.
 - Each step goes in the earliest round that it can.
 - Lengths of 0 and 1 are allowed, and take no steps.
+- A merge's run can't be longer than a list can be, which is 2^48 items. Its type, `RunLength`, says so.

@@ -38,7 +38,7 @@ pub fn merge_steps(from: Size, middle: Size, to: Size) -> List<Step> {
 // Each run is a rising list of positions, and all of the first's come before the second's.
 fn merge_runs(first: [Size], second: [Size]) -> List<Step> {
   proved require is_rising(first + second)
-  decreases first.size + second.size
+  decreases max(first.size, second.size)
   claim terminates
   claim stays_on(result, first + second) and merges_runs(result, first, second)
 
@@ -65,12 +65,17 @@ fn join(run: [Size]) -> List<Step> {
 // Returns the positions at a run's even indexes if `start` is 0, and its odd ones if that's 1.
 fn every_other(run: [Size], start: Size) -> List<Size> {
   require start <= 1
+  claim result.size == (run.size + 1 - start) / 2
   claim result == hand(run, start)
 
   List.filled_by((run.size + 1 - start) / 2, i => run[2 * i + start])
 }
 
-fn positions(from: Size, to: Size) -> List<Size> { List.filled_by(to - from, i => Size(from + i)) }
+fn positions(from: Size, to: Size) -> List<Size> {
+  require from <= to
+
+  List.filled_by(to - from, i => Size(from + i))
+}
 
 pub spec fn stays_between(steps: [Step], from: Int, to: Int) -> Bool {
   every step in steps { from <= step.low < step.high < to }

@@ -10,7 +10,10 @@ const block_width = 512
 
 // Takes the steps on every column.
 pub simd fn apply<T: Ordered + Plain>(steps: [Step], edit rows: [List<T>], width: Size) {
-  proved require all_fit(steps, rows.size), has_width(rows, width)
+  require steps.all(
+    step => step.low < rows.size and step.high < rows.size and step.low != step.high
+  )
+  require rows.all(row => row.size == width)
   claim took_steps(steps, old rows, rows, width, 0, width)
 
   // Each block is visited once and in order.
@@ -24,6 +27,7 @@ pub simd fn apply<T: Ordered + Plain>(steps: [Step], edit rows: [List<T>], width
   claim order_pair.calls.size == steps.size * width
 
   for block in 0..width.ceil_div(block_width) {
+    invariant rows.all(row => row.size == width)
     invariant took_steps(steps, old rows, rows, width, 0, min(block * block_width, width))
     invariant order_pair.calls.size == steps.size * min(block * block_width, width)
 
@@ -54,6 +58,7 @@ inline fn apply_to_block<T: Ordered + Plain>(
   claim order_pair.calls.size == steps.size * (to - from)
 
   for done, step in steps {
+    invariant rows.all(row => to <= row.size)
     invariant took_steps(steps[..done], old rows, rows, width, from, to)
     invariant order_pair.calls.size == done * (to - from)
 

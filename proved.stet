@@ -1,5 +1,8 @@
 // This file is only here for its proofs. They follow whole uses of the package, from building a
 // schedule to reading its outputs, and compare those with the standard sort.
+
+must not panic
+
 import ./columns { column, has_width, width_of }
 import ./orders { has_rank_by, is_less }
 import ./schedules
@@ -119,6 +122,9 @@ pub fn select_in_columns(
   rank: Int,
   index: Size,
 ) -> (Int, u8, F32, F64) {
+  require ints.all(row => index < row.size), bytes.all(row => index < row.size)
+  require f32s.all(row => index < row.size), f64s.all(row => index < row.size)
+
   (
     select_in_column(ints, rank, index),
     select_in_column(bytes, rank, index),
@@ -129,7 +135,7 @@ pub fn select_in_columns(
 
 // Whichever column is read, `apply_to_columns` has left it the item of this rank.
 fn select_in_column<T: Ordered + Plain>(given: [List<T>], rank: Int, index: Size) -> T {
-  require every row in given { index < row.size }
+  require given.all(row => index < row.size)
   spec items = column(given, index)
   claim succeeds == (0 <= rank < given.size and has_width(given, width_of(given)))
   claim if succeeds and is_strict_weak_order(items, is_less) {

@@ -2,6 +2,10 @@
 
 pub module
 
+must be proved
+must not panic
+must terminate
+
 part proofs/schedules
 
 import ./batcher
@@ -19,7 +23,10 @@ pub type Step = steps.Step
 
 // What a schedule is for. `:sort(9)` puts any nine items in order. `:merge(4, 5)` does so only if
 // the first four are already in order, and so are the last five.
-pub type Job = sort(Size) | merge(Size, Size)
+pub type Job = sort(Size) | merge(RunLength, RunLength)
+
+// No list has more items than this, and two such lengths add up to a Size.
+pub type RunLength = Int where 0 <= it <= Size.max_items()
 
 pub fn Job.length(self) -> Size {
   match self {
@@ -36,6 +43,10 @@ pub type Schedule {
   // put there. The other positions get the other items, in no useful order.
   pub readonly outputs: List<Int>,
 }
+  // This repeats the next claim, since a claim can't prove a guard for an importer's type of item.
+  where steps.all(
+    step => step.low < job.length() and step.high < job.length() and step.low != step.high
+  )
   claim all_fit(@steps, @job.length())
   claim every position in @outputs { 0 <= position < @job.length() }
 
@@ -43,6 +54,7 @@ fn Schedule.untrimmed(job: Job, take steps: List<Step>) -> Schedule {
   proved require all_fit(steps, job.length())
   claim result.job == job and result.steps == old steps and result.has_every_output()
 
+  // allow(slow-guard): one more pass over the steps, once, saves `apply` from testing each position.
   Schedule { job, steps, outputs: List.filled_by(job.length(), position => position) }
 }
 
@@ -57,7 +69,7 @@ pub fn sorting(length: Size) -> Schedule {
 
 // Builds a schedule that merges a sorted run of `first` items with the sorted run of `second` items
 // that follows it.
-pub fn merging(first: Size, second: Size) -> Schedule {
+pub fn merging(first: RunLength, second: RunLength) -> Schedule {
   claim result.job == :merge(first, second) and result.has_every_output() and result.is_right()
 
   schedule =
@@ -170,6 +182,8 @@ pub fn Schedule.trimmed(self, wanted: [Int]) -> Schedule fails NotAnOutput {
 
   is_wanted = marks(wanted, @length())
   prove is_wanted == trim.marked(wanted, @length())
+
+  // allow(slow-guard): as in `untrimmed`.
   Schedule {
     job: @job,
     steps: trim.needed_steps(@steps, is_wanted),
@@ -179,6 +193,7 @@ pub fn Schedule.trimmed(self, wanted: [Int]) -> Schedule fails NotAnOutput {
 
 // Returns whether each position below the length is one of these.
 fn marks(positions: [Int], length: Size) -> List<Bool> {
+  proved require every position in positions { 0 <= position < length }
   claim result.size == length
   claim every position in 0..length { result[position] == positions.has(position) }
 

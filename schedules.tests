@@ -14,6 +14,11 @@ test "a step has to compare two different positions that the job has" {
   }
 }
 
+test "the longest runs have a length that can be worked out" {
+  expect Job.merge(Size.max_items(), Size.max_items()).length() == 2 * Size.max_items()
+  expect RunLength.of(Size.max_items() + 1) is none
+}
+
 test "a step leaves the lesser item at low, even if that's the later position" {
   var items = [1, 2]
   Schedule.of(:sort(2), steps_of([(1, 0)])).apply(edit items)

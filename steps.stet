@@ -6,7 +6,7 @@ pub data Step { low: Size, high: Size }
 
 // Swaps the step's two items if they're out of order.
 pub inline fn compare_and_swap<T: Any>(step: Step, edit items: [T], is_before: fn(T, T) -> Bool) {
-  proved require fits(step, items.size)
+  require step.low < items.size, step.high < items.size, step.low != step.high
   claim identical(items, after_step_by(step, old items, is_before))
 
   if is_before(items[step.high], items[step.low]) { items.swap(step.low, step.high) }
@@ -15,7 +15,7 @@ pub inline fn compare_and_swap<T: Any>(step: Step, edit items: [T], is_before: f
 // Does the same by writing both positions every time. For numbers that takes no branch, and so is
 // about four times as fast on unpredictable data.
 pub inline fn compare_and_select<T: Ordered + Copy>(step: Step, edit items: [T]) {
-  proved require fits(step, items.size)
+  require step.low < items.size, step.high < items.size, step.low != step.high
   claim identical(items, after_step(step, old items))
 
   (first, second) = (items[step.low], items[step.high])

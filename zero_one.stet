@@ -27,7 +27,7 @@ fn Batch.new(length: Size) -> Batch {
 // Tries every input of this length.
 pub fn find_sorting_mistake(steps: [Step], outputs: [Int], length: Size) -> Mistake? {
   require length < 63
-  proved require all_fit(steps, length)
+  proved require all_fit(steps, length), are_positions(outputs, length)
   claim if result is some(mistake) {
     mistake.input.size == length and mistake.is_real(steps, outputs)
   }
@@ -55,7 +55,8 @@ pub fn find_sorting_mistake(steps: [Step], outputs: [Int], length: Size) -> Mist
 
 // Tries every input that's a sorted run of `first` items, and then one of `second` items.
 pub fn find_merging_mistake(steps: [Step], outputs: [Int], first: Size, second: Size) -> Mistake? {
-  proved require all_fit(steps, first + second)
+  require first + second <= Size.largest()
+  proved require all_fit(steps, first + second), are_positions(outputs, first + second)
   claim if result is some(mistake) {
     is_two_runs(mistake.input, first, second) and mistake.is_real(steps, outputs)
   }
@@ -81,7 +82,8 @@ pub fn find_merging_mistake(steps: [Step], outputs: [Int], first: Size, second: 
 }
 
 fn Batch.find_mistake(self, steps: [Step], outputs: [Int], edit scratch: [u64]) -> Mistake? {
-  proved require @is_valid() and all_fit(steps, @inputs.size)
+  require scratch.size == @inputs.size
+  proved require @is_valid() and all_fit(steps, @inputs.size), are_positions(outputs, @inputs.size)
   claim if result is some(mistake) {
     mistake.is_real(steps, outputs)
       and any lane in 0..lanes { mistake.input == in_lane(@inputs, lane) }
@@ -206,7 +208,7 @@ fn lanes_up_to(last: Int) -> u64 {
   if last < 0 { 0 } else if last >= lanes { all_lanes } else { all_lanes >> (lanes - 1 - last) }
 }
 
-fn lanes_where(is_set: fn(Int) -> Bool) -> u64 {
+inline fn lanes_where(is_set: fn(Int) -> Bool) -> u64 {
   claim every lane in 0..lanes { has_bit(result, lane) == is_set(lane) }
 
   var word: u64 = 0
@@ -231,6 +233,10 @@ pub spec fn Mistake.is_real(self, steps: [Step], outputs: [Int]) -> Bool {
     and outputs.has(@position)
     and 0 <= @position < @input.size
     and not is_right_at(steps, @input, @position)
+}
+
+pub spec fn are_positions(outputs: [Int], length: Int) -> Bool {
+  every position in outputs { 0 <= position < length }
 }
 
 pub spec fn passes(steps: [Step], outputs: [Int], input: [u8]) -> Bool {

@@ -43,7 +43,7 @@ proof fn sort_is_right(schedule: Schedule, length: Size) {
   bits_are_enough(schedule)
 }
 
-proof fn merge_is_right(schedule: Schedule, first: Size, second: Size) {
+proof fn merge_is_right(schedule: Schedule, first: RunLength, second: RunLength) {
   spec length = first + second
 
   require schedule.job == :merge(first, second), batcher.merges(schedule.steps, 0, first, length)
