@@ -49,6 +49,7 @@ pub type Schedule {
   )
   claim all_fit(@steps, @job.length())
   claim every position in @outputs { 0 <= position < @job.length() }
+  claim @outputs.strictly_sorted((a, b) => a < b)
 
 fn Schedule.untrimmed(job: Job, take steps: List<Step>) -> Schedule {
   proved require all_fit(steps, job.length())
@@ -327,8 +328,9 @@ pub const default_max_work = 1_000_000_000_000
 // with each item of a sort, so a check that would take more than `max_work` isn't started.
 pub fn Schedule.check(self, max_work: Int = default_max_work) fails Counterexample | TooLarge {
   claim if succeeds { @is_right() }
+  claim if @is_right() { never fails Counterexample }
   claim if fails Counterexample(found) { found.refutes(self) }
-  claim (fails TooLarge) == not (@work_to_check() is some(work) and work <= max_work)
+  claim (fails TooLarge) == (@job.input_count() * (@steps.size + @length()) > max_work)
 
   if not (@work_to_check() is some(work) and work <= max_work) { fail TooLarge { max_work } }
 
@@ -346,6 +348,8 @@ pub fn Schedule.check(self, max_work: Int = default_max_work) fails Counterexamp
 
 // Returns none if that's too much for an Int.
 fn Schedule.work_to_check(self) -> Int? {
+  claim result == Int.of(@job.input_count() * (@steps.size + @length()))
+
   inputs = match @job {
     :sort(length) => if length < 63 { 1 << length } else { return none }
     :merge(first, second) => try (first + 1).checked_mul(second + 1)
@@ -363,6 +367,14 @@ pub spec fn Job.allows<T: Exact + Ordered>(self, items: [T]) -> Bool {
     :merge(first, second) => items.size == first + second
       and is_in_order(items, 0, first)
       and is_in_order(items, first, items.size)
+  }
+}
+
+// How many inputs of zeros and ones the job allows.
+pub spec fn Job.input_count(self) -> Int {
+  match self {
+    :sort(length) => 1 << length
+    :merge(first, second) => (first + 1) * (second + 1)
   }
 }
 
