@@ -50,7 +50,6 @@ pub proof fn zero_one_principle(steps: [Step], items: [Int], position: Int) {
 
   // The upper cut bounds how many are no greater.
   steps_commute_with_cut(steps, items, found + 1)
-  prove zeros(cut(items, found + 1)) == items.count(item => item <= found)
 }
 
 proof fn steps_commute_with_cut(steps: [Step], items: [Int], limit: Int) {

@@ -58,6 +58,7 @@ inline fn apply_to_block<T: Ordered + Plain>(
   claim order_pair.calls.size == steps.size * (to - from)
 
   for done, step in steps {
+    // The rows keep their lengths, and the block has had the steps so far.
     invariant rows.all(row => to <= row.size)
     invariant took_steps(steps[..done], old rows, rows, width, from, to)
     invariant order_pair.calls.size == done * (to - from)

@@ -54,21 +54,6 @@ pub spec fn are_keys<T: Any>(keys: [Int], items: [T], is_before: fn(T, T) -> Boo
 pub proof fn keys_keep_order<T: Any>(items: [T], is_before: fn(T, T) -> Bool) {
   require is_strict_weak_order(items, is_before)
   claim are_keys(keys_of(items, is_before), items, is_before)
-
-  prove every i in 0..items.size {
-    every j in 0..items.size {
-      is_before(items[i], items[j])
-        == (key_of(items[i], items, is_before) < key_of(items[j], items, is_before))
-    }
-  } by {
-    two_keys(items, i, j, is_before)
-  }
-}
-
-proof fn two_keys<T: Any>(items: [T], i: Int, j: Int, is_before: fn(T, T) -> Bool) {
-  require is_strict_weak_order(items, is_before), 0 <= i < items.size, 0 <= j < items.size
-  claim is_before(items[i], items[j])
-    == (key_of(items[i], items, is_before) < key_of(items[j], items, is_before))
 }
 
 // Returns the index that the item at this position came from.
@@ -116,26 +101,6 @@ proof fn items_follow_keys<T: Any>(
   }
 }
 
-proof fn counts_match<T: Any>(
-  keys: [Int],
-  items: [T],
-  key: Int,
-  value: T,
-  is_before: fn(T, T) -> Bool,
-) {
-  require keys.size == items.size
-  require every i in 0..items.size {
-    is_before(items[i], value) == (keys[i] < key) and is_before(value, items[i]) == (key < keys[i])
-  }
-
-  claim items.count(item => is_before(item, value)) == keys.count(other => other < key)
-  claim items.count(item => not is_before(value, item)) == keys.count(other => other <= key)
-
-  if items.size > 0 {
-    counts_match(keys[..keys.size - 1], items[..items.size - 1], key, value, is_before)
-  }
-}
-
 // An output has the right item if the same steps give it the right key.
 pub proof fn rank_follows_key<T: Any>(
   steps: [Step],
@@ -149,8 +114,6 @@ pub proof fn rank_follows_key<T: Any>(
   claim has_rank_by(items, outcome_by(steps, items, is_before)[position], position, is_before)
 
   items_follow_keys(steps, keys, items, position, is_before)
-  source = source_of(steps, keys, position)
-  counts_match(keys, items, keys[source], items[source], is_before)
 }
 
 pub proof fn outcome_by_less<T: Ordered>(steps: [Step], items: [T]) {

@@ -105,7 +105,6 @@ fn select_item<T: Ordered + Copy>(given: [T], rank: Int) -> T {
   schedule.apply(edit items)
   prove schedule.has_right_outputs(given, items, is_less)
   proof if is_strict_weak_order(given, is_less) {
-    prove schedule.job.allows_by(given, is_less)
     prove schedule.outputs.has(rank)
     rank_is_tied(given, given.sorted(), items[rank], rank, is_less)
   }
@@ -146,12 +145,7 @@ fn select_in_column<T: Ordered + Plain>(given: [List<T>], rank: Int, index: Size
   schedule = schedules.selecting(rows.size, [rank])
   schedule.apply_to_columns(edit rows)
   proof schedules.outcome_is_right(schedule, items)
-  prove identical(column(rows, index), outcome(schedule.steps, items))
-  prove schedule.has_right_outputs(items, column(rows, index), is_less)
-  proof if is_strict_weak_order(items, is_less) {
-    prove schedule.job.allows_by(items, is_less)
-    prove schedule.outputs.has(rank)
-  }
+  proof if is_strict_weak_order(items, is_less) { prove schedule.outputs.has(rank) }
 
   rows[rank][index]
 }

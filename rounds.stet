@@ -18,6 +18,8 @@ pub fn group(steps: [Step], length: Size) -> List<List<Step>> {
 
     // A step only moves ahead of steps that share no position with it, which changes no result.
     invariant has_same_effect(rounds, steps[..done])
+
+    // Nor does it change the order in which any position meets its steps.
     invariant has_same_steps(rounds, steps[..done])
     invariant is_packed(rounds) and tracks_last_use(free_from, rounds)
 

@@ -182,7 +182,6 @@ pub fn Schedule.trimmed(self, wanted: [Int]) -> Schedule fails NotAnOutput {
   }
 
   is_wanted = marks(wanted, @length())
-  prove is_wanted == trim.marked(wanted, @length())
 
   // allow(slow-guard): as in `untrimmed`.
   Schedule {

@@ -19,6 +19,7 @@ pub fn needed_steps(steps: [Step], is_wanted: [Bool]) -> List<Step> {
       is_needed[position] == reaches(steps[at..], position, is_wanted)
     }
 
+    // So the steps that are kept are the linked ones.
     invariant kept.reversed() == linked_steps(steps[at..], is_wanted)
 
     if is_needed[step.low] or is_needed[step.high] {

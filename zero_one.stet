@@ -96,6 +96,7 @@ fn Batch.find_mistake(self, steps: [Step], outputs: [Int], edit scratch: [u64]) 
   scratch.copy_from(@inputs)
   apply_to_lanes(steps, edit scratch)
   for done, position in outputs {
+    // The outputs so far are right in every lane.
     invariant every lane in 0..lanes { passes(steps, outputs[..done], in_lane(@inputs, lane)) }
 
     wrong = scratch[position] ^ @sorted[position]

@@ -131,6 +131,7 @@ proof fn merged_hands_interleave(
   claim is_zero_at(bits, first + second, i)
     == is_zero_before_join(first.size, even_zeros, odd_zeros, i)
 
+  // Index i belongs to the evens or the odds, and this is its place among them.
   start = if i < first.size { i % 2 } else { (i - first.size) % 2 }
   at = if i < first.size { i / 2 } else { hand(first, start).size + (i - first.size) / 2 }
   prove hands(first, second, start)[at] == (first + second)[i]
@@ -189,6 +190,8 @@ proof fn hands_merge(
     split_survives(even_steps, hands(first, second, 0), bits, hand(second, 1), q / 2)
     midway = outcome(even_steps, bits)
     use_merges_runs(odd_steps, hand(first, 1), hand(second, 1), midway, p / 2, q / 2)
+
+    // Merging the odds leaves the merged evens alone.
     split_survives(
       odd_steps,
       hands(first, second, 1),
@@ -197,6 +200,8 @@ proof fn hands_merge(
       (p + 1) / 2 + (q + 1) / 2,
     )
     join_finishes(last_steps, outcome(odd_steps, midway), first, second, p, q)
+
+    // The three parts act one after another.
     outcome_of_both(even_steps, odd_steps, bits)
     outcome_of_both(even_steps + odd_steps, last_steps, bits)
   }

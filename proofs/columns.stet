@@ -41,12 +41,4 @@ proof fn one_more_step<T: Exact + Ordered>(
   require steps.size > 0, took_steps(steps[..steps.size - 1], given, before, width, from, to)
   require took_step(steps[steps.size - 1], before, after, width, from, to)
   claim took_steps(steps, given, after, width, from, to)
-
-  prove every index in 0..width {
-    earlier = column(before, index)
-    identical(
-      column(after, index),
-      if from <= index < to { after_step(steps[steps.size - 1], earlier) } else { earlier },
-    )
-  }
 }

@@ -108,7 +108,6 @@ proof fn placing_keeps_steps(rounds: [List<Step>], round: Int, step: Step, steps
     in_order(placed).count_of(other) == (steps + [step]).count_of(other)
   } by {
     placed_step_is_counted(rounds, round, step, other)
-    permutation_count_of(in_order(rounds), steps, other)
   }
 
   prove every position: Size {

@@ -30,6 +30,7 @@ proof fn needed_keeps_outputs_of<T: Ordered>(steps: [Step], is_wanted: [Bool]) {
   require all_fit(steps, is_wanted.size)
   claim keeps_outputs_of<T>(needed(steps, is_wanted), steps, is_wanted)
 
+  // By induction, a last step either is kept and has the same two items, or touches nothing wanted.
   prove every items: List<T> {
     if items.size == is_wanted.size {
       agree_on(is_wanted, outcome(needed(steps, is_wanted), items), outcome(steps, items))
