@@ -12,10 +12,7 @@ pub fn select(given: [Int], rank: Int) -> Int {
   claim succeeds == (0 <= rank < given.size)
   claim if succeeds { result == given.sorted()[rank] }
 
-  var items = copy given
-  schedules.selecting(items.size, [rank]).apply(edit items)
-  proof rank_is_sorted_index(given, given.sorted(), items[rank], rank)
-  items[rank]
+  select_item(given, rank)
 }
 
 pub fn sort(given: [Int]) -> List<Int> {
