@@ -331,6 +331,10 @@ pub fn Schedule.check(self, max_work: Int = default_max_work) fails Counterexamp
   claim if fails Counterexample(found) { found.refutes(self) }
   claim (fails TooLarge) == (@job.input_count() * (@steps.size + @length()) > max_work)
 
+  // Work is only a fair measure of time if every job shares each pass over the steps among many
+  // inputs. A pass has room for 64, and all but the smallest jobs use at least half of that.
+  claim zero_one.apply_to_lanes.calls.size <= max(@job.input_count() / 32, 32)
+
   if not (@work_to_check() is some(work) and work <= max_work) { fail TooLarge { max_work } }
 
   found = match @job {

@@ -38,11 +38,14 @@ pub fn find_sorting_mistake(steps: [Step], outputs: [Int], length: Size) -> Mist
     }
   }
 
+  claim apply_to_lanes.calls.size <= 1 << max(length - lane_bits, 0)
+
   head = Batch.of_every_input(min(length, lane_bits))
   var batch = Batch(length), scratch = List.filled(length, u64(0))
   for tail in 0..1 << (length - head.inputs.size) {
     // Every input with a lower tail has been tried, and came out right.
     invariant passes_tails_below(steps, outputs, length, tail)
+    invariant apply_to_lanes.calls.size == tail
 
     batch.fill_for_sort(head, tail)
     if batch.find_mistake(steps, outputs, edit scratch) is some(mistake) { return mistake }
@@ -67,10 +70,15 @@ pub fn find_merging_mistake(steps: [Step], outputs: [Int], first: Size, second: 
     }
   }
 
+  claim apply_to_lanes.calls.size <= (first + 1) * (second / lanes + 1)
+
   var batch = Batch(first + second), scratch = List.filled(first + second, u64(0))
   for first_zeros in 0..first + 1 {
+    invariant apply_to_lanes.calls.size == first_zeros * (second / lanes + 1)
+
     for block in 0..second / lanes + 1 {
       invariant passes_merges_below(steps, outputs, first, second, first_zeros, block * lanes)
+      invariant apply_to_lanes.calls.size == first_zeros * (second / lanes + 1) + block
 
       batch.fill_for_merge(first, first_zeros, block * lanes)
       if batch.find_mistake(steps, outputs, edit scratch) is some(mistake) { return mistake }
