@@ -324,7 +324,8 @@ test "a sort or a median that lacks one step is judged as the plain version judg
 }
 
 test "a merge is checked on runs that need more than one batch" {
-  whole = merging(2, each(63, 64, 65, 130))
+  long = each(63, 64, 65, 130)
+  whole = each(merging(2, long), merging(long, 2))
   expect whole.check() succeeds
   for index in 0..whole.steps.size by 13 {
     expect without_step(whole, index).check() fails Counterexample { .. }

@@ -70,17 +70,19 @@ pub fn find_merging_mistake(steps: [Step], outputs: [Int], first: Size, second: 
     }
   }
 
-  claim apply_to_lanes.calls.size <= (first + 1) * (second / lanes + 1)
+  claim apply_to_lanes.calls.size <= (min(first, second) + 1) * (max(first, second) / lanes + 1)
 
+  // The lanes differ in the longer run, since the shorter may have too few inputs to fill them.
+  blocks = max(first, second) / lanes + 1
   var batch = Batch(first + second), scratch = List.filled(first + second, u64(0))
-  for first_zeros in 0..first + 1 {
-    invariant apply_to_lanes.calls.size == first_zeros * (second / lanes + 1)
+  for short_zeros in 0..min(first, second) + 1 {
+    invariant apply_to_lanes.calls.size == short_zeros * blocks
 
-    for block in 0..second / lanes + 1 {
-      invariant passes_merges_below(steps, outputs, first, second, first_zeros, block * lanes)
-      invariant apply_to_lanes.calls.size == first_zeros * (second / lanes + 1) + block
+    for block in 0..blocks {
+      invariant passes_merges_below(steps, outputs, first, second, short_zeros, block * lanes)
+      invariant apply_to_lanes.calls.size == short_zeros * blocks + block
 
-      batch.fill_for_merge(first, first_zeros, block * lanes)
+      batch.fill_for_merge(first, short_zeros, block * lanes)
       if batch.find_mistake(steps, outputs, edit scratch) is some(mistake) { return mistake }
     }
   }
@@ -181,34 +183,36 @@ fn Batch.fill_for_sort(edit self, head: Batch, tail: Int) {
   proof sort_batch(self, head, tail_items)
 }
 
-// Starts the first run with `first_zeros` zeros, and lane k's second run with `second_zeros + k`.
-// If that's more than the run holds, it's all zeros.
-fn Batch.fill_for_merge(edit self, first: Size, first_zeros: Size, second_zeros: Size) {
+// Starts the shorter run with `short_zeros` zeros, and lane k's longer run with `long_zeros + k`.
+// If that's more than the run holds, it's all zeros. A tie makes the second run the longer.
+fn Batch.fill_for_merge(edit self, first: Size, short_zeros: Size, long_zeros: Size) {
   spec length = old @inputs.size
-  proved require @has_length(length), first_zeros <= first <= length
+  proved require @has_length(length), short_zeros <= min(first, length - first)
   claim @has_length(length) and @is_valid()
   claim every lane in 0..lanes {
-    in_lane(@inputs, lane) == two_runs(first, length - first, first_zeros, second_zeros + lane)
+    in_lane(@inputs, lane) == merge_input(first, length - first, short_zeros, long_zeros + lane)
   }
 
   second = @inputs.size - first
   for i in 0..@inputs.size {
-    @inputs[i] = if i >= first {
-      lanes_up_to(i - first - second_zeros)
-    } else if i >= first_zeros {
+    index = if i < first { i } else { i - first }
+    is_in_longer = if first > second { i < first } else { i >= first }
+    @inputs[i] = if is_in_longer {
+      lanes_up_to(index - long_zeros)
+    } else if index >= short_zeros {
       all_lanes
     } else {
       0
     }
 
-    @sorted[i] = if i >= first_zeros + second {
+    @sorted[i] = if i >= short_zeros + max(first, second) {
       all_lanes
     } else {
-      lanes_up_to(i - first_zeros - second_zeros)
+      lanes_up_to(i - short_zeros - long_zeros)
     }
   }
 
-  proof merge_batch(self, first, first_zeros, second_zeros)
+  proof merge_batch(self, first, short_zeros, long_zeros)
 }
 
 fn lanes_up_to(last: Int) -> u64 {

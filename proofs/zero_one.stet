@@ -185,40 +185,62 @@ proof fn zeros_of_split(items: [u8], count: Int) {
 }
 
 proof fn zeros_of_runs(first: Int, second: Int, p: Int, q: Int) {
-  require 0 <= p <= first, second >= 0, q >= 0
-  claim zeros(two_runs(first, second, p, q)) == p + min(q, second)
+  require first >= 0, second >= 0, p >= 0, q >= 0
+  claim zeros(two_runs(first, second, p, q)) == min(p, first) + min(q, second)
 
-  zeros_of_split(two_runs(first, second, p, q)[..first], p)
+  zeros_of_split(two_runs(first, second, p, q)[..first], min(p, first))
   zeros_of_split(two_runs(first, second, p, q)[first..], min(q, second))
 }
 
-spec fn holds_merge_at(batch: Batch, first: Int, p: Int, q: Int, i: Int) -> Bool {
+// Puts the zeros of the shorter run and of the longer one in the order that the runs have.
+spec fn by_run(first: Int, second: Int, short_zeros: Int, long_zeros: Int) -> (Int, Int) {
+  if first > second { (long_zeros, short_zeros) } else { (short_zeros, long_zeros) }
+}
+
+spec fn merge_input(first: Int, second: Int, short_zeros: Int, long_zeros: Int) -> [u8] {
+  require first >= 0, second >= 0
+
+  (p, q) = by_run(first, second, short_zeros, long_zeros)
+  two_runs(first, second, p, q)
+}
+
+spec fn holds_merge_at(
+  batch: Batch,
+  first: Int,
+  short_zeros: Int,
+  long_zeros: Int,
+  i: Int,
+) -> Bool {
+  second = batch.inputs.size - first
   0 <= i < batch.inputs.size and i < batch.sorted.size and every lane in 0..lanes {
-    has_bit(batch.inputs[i], lane) == is_one_in_runs(first, p, q + lane, i)
-      and has_bit(batch.sorted[i], lane) == (i >= p + min(q + lane, batch.inputs.size - first))
+    (p, q) = by_run(first, second, short_zeros, long_zeros + lane)
+    has_bit(batch.inputs[i], lane) == is_one_in_runs(first, p, q, i)
+      and has_bit(batch.sorted[i], lane) == (i >= min(p, first) + min(q, second))
   }
 }
 
-proof fn merge_batch(batch: Batch, first: Int, p: Int, q: Int) {
+proof fn merge_batch(batch: Batch, first: Int, short_zeros: Int, long_zeros: Int) {
   spec length = batch.inputs.size
+  spec second = length - first
 
-  require batch.has_length(length), 0 <= p <= first <= length, q >= 0
-  require every i in 0..length { holds_merge_at(batch, first, p, q, i) }
+  require batch.has_length(length), 0 <= short_zeros <= min(first, second), long_zeros >= 0
+  require every i in 0..length { holds_merge_at(batch, first, short_zeros, long_zeros, i) }
 
   claim every lane in 0..lanes {
-    in_lane(batch.inputs, lane) == two_runs(first, length - first, p, q + lane)
+    in_lane(batch.inputs, lane) == merge_input(first, second, short_zeros, long_zeros + lane)
   }
 
   claim batch.is_valid()
 
   prove every lane in 0..lanes {
-    in_lane(batch.inputs, lane) == two_runs(first, length - first, p, q + lane)
+    in_lane(batch.inputs, lane) == merge_input(first, second, short_zeros, long_zeros + lane)
   }
 
   prove every lane in 0..lanes {
-    zeros(in_lane(batch.inputs, lane)) == p + min(q + lane, length - first)
+    zeros(in_lane(batch.inputs, lane)) == short_zeros + min(long_zeros + lane, max(first, second))
   } by {
-    zeros_of_runs(first, length - first, p, q + lane)
+    (p, q) = by_run(first, second, short_zeros, long_zeros + lane)
+    zeros_of_runs(first, second, p, q)
   }
 }
 
@@ -227,15 +249,17 @@ spec fn passes_merges_below(
   outputs: [Int],
   first: Size,
   second: Size,
-  p: Int,
+  short_zeros: Int,
   limit: Int,
 ) -> Bool {
-  every q in 0..limit { passes(steps, outputs, two_runs(first, second, p, q)) }
+  every long_zeros in 0..limit {
+    passes(steps, outputs, merge_input(first, second, short_zeros, long_zeros))
+  }
 }
 
 proof fn runs_cover_all(steps: [Step], outputs: [Int], first: Size, second: Size) {
-  require every p in 0..first + 1 {
-    passes_merges_below(steps, outputs, first, second, p, second + 1)
+  require every short_zeros in 0..min(first, second) + 1 {
+    passes_merges_below(steps, outputs, first, second, short_zeros, max(first, second) + 1)
   }
 
   claim every input: List<u8> {
@@ -245,5 +269,7 @@ proof fn runs_cover_all(steps: [Step], outputs: [Int], first: Size, second: Size
     sorted_run_is_split(input, first, input.size)
     (p, q) = (zeros(input[0..first]), zeros(input[first..input.size]))
     prove input == two_runs(first, second, p, q)
+    (short_zeros, long_zeros) = if first > second { (q, p) } else { (p, q) }
+    prove input == merge_input(first, second, short_zeros, long_zeros)
   }
 }
