@@ -262,6 +262,11 @@ test "a check that's too much work is refused, whatever the limit" {
   expect sorting(each(62, 63, 64, 70)).check(max_work: Int.max_value()) fails TooLarge { .. }
 }
 
+// Running that check would take twenty seconds.
+test "the default limit allows a sort of 32 items" {
+  expect sorting(32).work_to_check() is some(work) and work <= default_max_work
+}
+
 // The plain version of a check, which tries one input at a time against the standard sort.
 
 fn zero_one_inputs(job: Job) -> List<List<u8>> {
