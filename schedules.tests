@@ -119,9 +119,8 @@ test "the least item takes one step for each of the others" {
   expect selecting(length, [0]).steps.size == length - 1
 }
 
-// At other lengths Batcher's sort isn't symmetrical, and more steps lead to its last position.
-test "so does the greatest, if the length is a power of two" {
-  length = each(1, 2, 4, 8, 16, 32)
+test "so does the greatest" {
+  length = each(1..40)
   expect selecting(length, [length - 1]).steps.size == length - 1
 }
 
