@@ -124,6 +124,17 @@ test "so does the greatest" {
   expect selecting(length, [length - 1]).steps.size == length - 1
 }
 
+type ShortLength = Int where 1 <= it <= 70
+
+test "ranks take as many steps whichever end they're counted from" (
+  length: ShortLength,
+  picks: List<u8>,
+) {
+  ranks = picks.map(pick => Int(pick) % length)
+  opposites = ranks.map(rank => length - 1 - rank)
+  expect selecting(length, ranks).steps.size == selecting(length, opposites).steps.size
+}
+
 test "wanted outputs may be in any order, repeated, all or none" {
   expect selecting(5, [3, 0, 3]).outputs == [0, 3]
   expect selecting(5, [4, 3, 2, 1, 0]).steps == sorting(5).steps
