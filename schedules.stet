@@ -11,6 +11,7 @@ part proofs/schedules
 import ./batcher
 import ./bits { cut, is_right_at, is_zero_one, sorted_run_is_split, zero_one_principle, zeros }
 import ./columns { column, has_width, width_of }
+import ./mirror
 import ./orders { has_rank_by, is_in_order_by, is_less }
 import ./rounds
 import ./steps {
@@ -87,11 +88,31 @@ pub fn selecting(length: Size, ranks: [Int]) -> Schedule fails NotAnOutput {
     result.job == :sort(length) and result.has_outputs(ranks) and result.is_right()
   }
 
+  // It's the sort or its mirror image, whichever keeps fewer steps when it's trimmed.
+  spec wanted = trim.marked(ranks, length)
+  spec plain_steps = trim.linked_steps(sorting(length).steps, wanted)
+  spec mirror_steps = trim.linked_steps(mirror.mirrored(sorting(length).steps, length), wanted)
   claim if succeeds {
-    result.steps == trim.linked_steps(sorting(length).steps, trim.marked(ranks, length))
+    result.steps == if mirror_steps.size < plain_steps.size { mirror_steps } else { plain_steps }
   }
 
-  sorting(length).trimmed(ranks)
+  // At most lengths Batcher's sort is lopsided. Of nine items, 8 steps lead to the first position
+  // and 20 to the last. Its mirror image sorts too, and leans the other way.
+  sort = sorting(length)
+  plain = sort.trimmed(ranks)
+  image = sort.mirrored().trimmed(ranks)
+  if image.steps.size < plain.steps.size { image } else { plain }
+}
+
+// Returns the mirror image of a whole sort.
+fn Schedule.mirrored(self) -> Schedule {
+  proved require @job is :sort(length) and batcher.sorts(@steps, 0, length)
+  claim result.job == @job and result.has_every_output() and result.is_right()
+  claim result.steps == mirror.mirrored(@steps, @length())
+
+  image = Schedule.untrimmed(@job, mirror.mirrored(@steps, @length()))
+  proof mirror_is_right(image, @steps, @length())
+  image
 }
 
 // The step at this index names one position twice, or one that the job doesn't have.

@@ -43,6 +43,23 @@ proof fn sort_is_right(schedule: Schedule, length: Size) {
   bits_are_enough(schedule)
 }
 
+proof fn mirror_is_right(schedule: Schedule, original: [Step], length: Size) {
+  require schedule.job == :sort(length), batcher.sorts(original, 0, length)
+  require mirror.is_mirror(schedule.steps, original, length)
+  claim schedule.is_right()
+
+  prove every input: List<u8> {
+    if is_zero_one(input) and input.size == length {
+      bits.is_split(outcome(schedule.steps, input), 0, length, zeros(input))
+    }
+  } by {
+    unfold batcher.sorts(original, 0, length)
+    mirror.image_sorts(schedule.steps, original, input)
+  }
+
+  bits_are_enough(schedule)
+}
+
 proof fn merge_is_right(schedule: Schedule, first: RunLength, second: RunLength) {
   spec length = first + second
 
