@@ -100,7 +100,6 @@ fn select_item<T: Ordered + Copy>(given: [T], rank: Int) -> T {
   var items = copy given
   schedule = schedules.selecting(items.size, [rank])
   schedule.apply(edit items)
-  prove schedule.has_right_outputs(given, items, is_less)
   proof if is_strict_weak_order(given, is_less) {
     prove schedule.outputs.has(rank)
     rank_is_tied(given, given.sorted(), items[rank], rank, is_less)

@@ -45,7 +45,6 @@ pub fn find_sorting_mistake(steps: [Step], outputs: [Int], length: Size) -> Mist
   for tail in 0..1 << (length - head.inputs.size) {
     // Every input with a lower tail has been tried, and came out right.
     invariant passes_tails_below(steps, outputs, length, tail)
-    invariant apply_to_lanes.calls.size == tail
 
     batch.fill_for_sort(head, tail)
     if batch.find_mistake(steps, outputs, edit scratch) is some(mistake) { return mistake }

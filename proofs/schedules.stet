@@ -53,7 +53,6 @@ proof fn mirror_is_right(schedule: Schedule, original: [Step], length: Size) {
       bits.is_split(outcome(schedule.steps, input), 0, length, zeros(input))
     }
   } by {
-    unfold batcher.sorts(original, 0, length)
     mirror.image_sorts(schedule.steps, original, input)
   }
 

@@ -40,6 +40,7 @@ proof fn needed_keeps_outputs_of<T: Ordered>(steps: [Step], is_wanted: [Bool]) {
   }
 }
 
+// By induction from the last step. If that's kept, the earlier steps have to keep both its items.
 proof fn trimming_is_safe<T: Exact + Ordered>(steps: [Step], is_wanted: [Bool], items: [T]) {
   require all_fit(steps, items.size), is_wanted.size == items.size
   claim agree_on(is_wanted, outcome(needed(steps, is_wanted), items), outcome(steps, items))

@@ -268,7 +268,6 @@ proof fn runs_cover_all(steps: [Step], outputs: [Int], first: Size, second: Size
     sorted_run_is_split(input, 0, first)
     sorted_run_is_split(input, first, input.size)
     (p, q) = (zeros(input[0..first]), zeros(input[first..input.size]))
-    prove input == two_runs(first, second, p, q)
     (short_zeros, long_zeros) = if first > second { (q, p) } else { (p, q) }
     prove input == merge_input(first, second, short_zeros, long_zeros)
   }
