@@ -438,6 +438,15 @@ test "no steps lose or repeat a float, even among ties and NaNs" (
   }
 }
 
+test "the order that README.md gives for NaNs agrees with the standard sort" (picks: [Awkward; 9]) {
+  given = picks.map(pick => awkward_floats[pick])
+  var items = copy given
+  sorting(9).apply_with(edit items, (a, b) => a < b or (b.is_nan() and not a.is_nan()))
+  for rank, expected in given.sorted() {
+    expect items[rank] == expected or (items[rank].is_nan() and expected.is_nan())
+  }
+}
+
 test "every way of applying a schedule finds a median of bytes" (given: [u8; 9]) {
   for items in applied_each_way(selecting(9, [4]), given) { expect items[4] == given.sorted()[4] }
 }
