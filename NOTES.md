@@ -2,10 +2,6 @@
 
 ## Open questions about the spec
 - **Should a NaN go last, as it does in the standard sort?** Today `apply` and `apply_to_columns` compare with `<`, so one NaN can silently spoil the other outputs. The median of `[1, 2, 3, 4, 7, 8, NaN, 5, 6]` comes out as 7, where the standard sort gives 5. Putting it last would add work to every step on floats.
-- **Should a merge refuse runs that aren't in order?** Today it doesn't look, so `merging(2, 2)` silently turns `[3, 1, 2, 4]` into `[2, 1, 3, 4]`. Looking would add a comparison for each item, and whether a call succeeds would then depend on the values.
-- **Which steps "cannot affect the wanted outputs"?** Those that no chain of later steps links to a wanted output. A linked step stays even if the output would be the same without it, so a trimmed schedule isn't always the shortest there is. The median of nine takes 22 steps, where the best known takes 19. The second least of nine takes 20, of which 5 could go. `sorting(9).trimmed([8])` takes 20, where `selecting(9, [8])` takes 8. Finding the rest would take a check for each step, which only small schedules could afford.
-- **How small is a "small" schedule?** By default, one whose check takes no more work than a sort of 32 items, which is twenty or thirty seconds. A larger one is refused before any input is tried. The caller can change that limit.
-- **What is "every input of zeros and ones" for a merge?** It's taken to be every one whose two runs are each in order, since a merge promises nothing for the others.
 
 ## Rules that must always hold
 1. A schedule that the package builds puts the right item at every output that I asked for.
@@ -24,3 +20,7 @@
 - Each step goes in the earliest round that it can.
 - Lengths of 0 and 1 are allowed, and take no steps.
 - A merge's run can't be longer than a list can be, which is 2^48 items. Its type, `RunLength`, says so.
+- A merge doesn't look at whether its runs are in order, and doesn't refuse them. So `merging(2, 2)` turns `[3, 1, 2, 4]` into `[2, 1, 3, 4]`.
+- A merge is checked only on runs that are in order.
+- Trimming removes just the steps that no chain of later steps links to a wanted output. A linked step stays even if the output would be the same without it.
+- A "small" schedule is one whose check is no more work than a sort of 32 items, unless the caller changes the limit. A larger one is refused before any input is tried.

@@ -73,6 +73,12 @@ test "a merging schedule agrees with the standard sort" (first: List<Int>, secon
   expect items == (first + second).sorted()
 }
 
+test "a merge doesn't refuse runs that aren't in order" {
+  var items = [3, 1, 2, 4]
+  merging(2, 2).apply(edit items)
+  expect items == [2, 1, 3, 4]
+}
+
 // With only three keys most items tie, and the tags tell those apart.
 type Key = Int where 0 <= it < 3
 
