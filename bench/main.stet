@@ -1,8 +1,11 @@
-// Times ten million medians of nine bytes, and the building and checking of large schedules.
+// Times ten million medians of nine numbers, and the building and checking of large schedules.
 import random
 import ../schedules
 
 const windows = 10_000_000
+
+// A table holds this many windows at a time. One for all of them would mostly time its allocation.
+const strip = 10_000
 
 // The work returns a number that's printed, so that it can't be optimized away.
 fn time<E>(name: Str, work: fn() -> Int fails E) fails E {
@@ -11,34 +14,50 @@ fn time<E>(name: Str, work: fn() -> Int fails E) fails E {
   Console.print("{name}: {(Clock.monotonic() - start).ms()} ms ({answer})")
 }
 
-// Adds up the median of each window, given a way to bring it to position 4.
-fn sum_of_medians<E>(signal: [u8], select: fn(edit [u8]) fails E) -> Int fails E {
-  var window = [u8(0); 9], total = 0
+// Counts the windows whose median is below the signal's first item, given a way to bring the median
+// to position 4.
+fn count_low_medians<T: Ordered + Plain, E>(signal: [T], select: fn(edit [T]) fails E) -> Int
+    fails E {
+  var window = [signal[0]; 9], count = 0
   for at in 0..windows {
     window.copy_from(signal[at..at + 9])
     select(edit window)
-    total += window[4]
+    count += Int(window[4] < signal[0])
   }
 
-  total
+  count
+}
+
+fn time_medians<T: Ordered + Plain>(kind: Str, signal: [T]) {
+  median = schedules.selecting(9, [4])
+  time("{kind}, the standard sort", () => count_low_medians(signal, (edit window) => window.sort()))
+  time("{kind}, apply_with", () => {
+    count_low_medians(signal, (edit window) => median.apply_with(edit window, (a, b) => a < b))
+  })
+
+  time("{kind}, apply", () => count_low_medians(signal, (edit window) => median.apply(edit window)))
+  time("{kind}, apply_to_columns", () => {
+    var rows = List.filled(9, List.filled(strip, signal[0])), count = 0
+    for at in 0..windows by strip {
+      for offset in 0..9 {
+        rows[offset].copy_from(signal[at + offset..at + offset + strip])
+      }
+
+      median.apply_to_columns(edit rows)
+      count += rows[4].count(item => item < signal[0])
+    }
+
+    count
+  })
 }
 
 fn main() {
   var rng = random.new(1)
   signal = List.filled_by(windows + 8, _ => u8(rng.below(256)))
-  median = schedules.selecting(9, [4])
-
-  time("the standard sort", () => sum_of_medians(signal, (edit window) => window.sort()))
-  time("apply_with", () => {
-    sum_of_medians(signal, (edit window) => median.apply_with(edit window, (a, b) => a < b))
-  })
-
-  time("apply", () => sum_of_medians(signal, (edit window) => median.apply(edit window)))
-  time("apply_to_columns", () => {
-    var rows = List.filled_by(9, offset => copy signal[offset..offset + windows])
-    median.apply_to_columns(edit rows)
-    rows[4].sum(item => Int(item))
-  })
+  time_medians("bytes", signal)
+  time_medians("Ints", signal.map(Int))
+  time_medians("F32s", signal.map(F32))
+  time_medians("F64s", signal.map(F64))
 
   time("build a sort of 100,000", () => schedules.sorting(100_000).steps.size)
   time("build a median of 100,001", () => schedules.selecting(100_001, [50_000]).rounds().size)
