@@ -404,21 +404,30 @@ type Awkward = Int where 0 <= it < 5
 
 fn bits_of(items: [F64]) -> List<u64> { items.map(item => item.bits()) }
 
-// Returns the items as `apply`, `apply_with` and `apply_to_columns` each leave them.
-fn applied_each_way<T: Ordered + Plain>(schedule: Schedule, given: [T]) -> List<List<T>> {
-  var selected = copy given, swapped = copy given
+// Returns the items as `apply` and `apply_to_columns` each leave them.
+fn applied_in_standard_order<T: Ordered + Plain>(schedule: Schedule, given: [T]) -> List<List<T>> {
+  var selected = copy given
   schedule.apply(edit selected)
-  schedule.apply_with(edit swapped, (a, b) => a < b)
 
   // This many columns reach both the vector code and the loop that finishes it.
   var rows = given.map(item => List.filled(67, item))
   schedule.apply_to_columns(edit rows)
-  [selected, swapped, rows.map(row => row[0]), rows.map(row => row[66])]
+  [selected, rows.map(row => row[0]), rows.map(row => row[66])]
+}
+
+// Returns those, and the items as `apply_with` leaves them.
+fn applied_each_way<T: Ordered + Plain>(schedule: Schedule, given: [T]) -> List<List<T>> {
+  var swapped = copy given
+  schedule.apply_with(edit swapped, (a, b) => a < b)
+  applied_in_standard_order(schedule, given) + [swapped]
 }
 
 test "two items that tie but differ both stay where they are" {
   given = each([0.0, -0.0], [-0.0, 0.0])
   for items in applied_each_way(sorting(2), given) { expect bits_of(items) == bits_of(given) }
+  for items in applied_each_way(sorting(2), given.map(F32)) {
+    expect bits_of(items.map(F64)) == bits_of(given)
+  }
 }
 
 test "so do two records that tie but differ" {
@@ -451,6 +460,91 @@ test "the order that README.md gives for NaNs agrees with the standard sort" (pi
   for rank, expected in given.sorted() {
     expect items[rank] == expected or (items[rank].is_nan() and expected.is_nan())
   }
+}
+
+const nan = F64.nan()
+const infinity = F64.infinity()
+
+// Returns the items as `apply` and `apply_to_columns` leave them, both as F64s and as F32s.
+fn applied_to_floats(schedule: Schedule, given: [F64]) -> List<List<F64>> {
+  narrow = applied_in_standard_order(schedule, given.map(F32))
+  applied_in_standard_order(schedule, given) + narrow.map(items => items.map(F64))
+}
+
+fn expect_floats(schedule: Schedule, given: [F64], expected: [F64]) {
+  for items in applied_to_floats(schedule, given) { expect "{items}" == "{expected}" }
+}
+
+fn expect_selected(given: [F64], rank: Int, expected: F64) {
+  for items in applied_to_floats(selecting(given.size, [rank]), given) {
+    expect "{items[rank]}" == "{expected}"
+  }
+}
+
+test "one NaN doesn't spoil a median" {
+  expect_selected([1.0, 2.0, 3.0, 4.0, 7.0, 8.0, nan, 5.0, 6.0], 4, 5.0)
+  expect_selected([9.0, 8.0, 7.0, 6.0, nan, 4.0, 3.0, 2.0, 1.0], 4, 6.0)
+}
+
+test "a NaN sorts after every number, even infinity" {
+  expect_floats(sorting(3), [3.0, nan, 1.0], [1.0, 3.0, nan])
+  expect_floats(
+    sorting(5),
+    [nan, infinity, -infinity, nan, 0.0],
+    [-infinity, 0.0, infinity, nan, nan],
+  )
+}
+
+test "a NaN counts as an item for ranks" {
+  expect_selected([nan, 2.0, 1.0], 0, 1.0)
+  expect_selected([nan, 2.0, 1.0], 2, nan)
+  expect_selected([nan, nan, 1.0, 5.0, 2.0, nan, 3.0, nan, 4.0], 4, 5.0)
+  expect_selected([nan, nan, 1.0, nan, 2.0, nan, 3.0, nan, 4.0], 4, nan)
+}
+
+test "a merge's run may end in a NaN" {
+  expect_floats(merging(3, 2), [1.0, 4.0, nan, 2.0, 3.0], [1.0, 2.0, 3.0, 4.0, nan])
+}
+
+test "a step leaves a NaN at high, even if that's the earlier position" {
+  expect_floats(Schedule.of(:sort(2), steps_of([(1, 0)])), [1.0, nan], [nan, 1.0])
+}
+
+test "each column of a table gets its NaNs last" {
+  copies = each(1, 400)
+  given = [[3.0, nan, 2.0], [nan, nan, 1.0], [1.0, 5.0, 3.0]].map(row => repeated(row, copies))
+  expected = [[1.0, 5.0, 1.0], [3.0, nan, 2.0], [nan, nan, 3.0]].map(row => repeated(row, copies))
+  var wide = copy given, narrow = given.map(row => row.map(F32))
+  sorting(3).apply_to_columns(edit wide)
+  sorting(3).apply_to_columns(edit narrow)
+  expect "{wide}" == "{expected}" and "{narrow}" == "{expected}"
+}
+
+fn repeated(row: [F64], copies: Size) -> List<F64> {
+  List.filled_by(row.size * copies, i => row[i % row.size])
+}
+
+fn expect_sorted_pairs(given: [(Int, F64)], expected: [(Int, F64)]) {
+  schedule = sorting(given.size)
+  for items in applied_in_standard_order(schedule, given) { expect "{items}" == "{expected}" }
+  for items in applied_in_standard_order(schedule, given.map(((key, level)) => (key, F32(level)))) {
+    expect "{items}" == "{expected}"
+  }
+}
+
+test "a pair that contains a NaN sorts after those that don't" {
+  expect_sorted_pairs([(1, nan), (3, 1.0), (2, 0.0)], [(2, 0.0), (3, 1.0), (1, nan)])
+}
+
+test "two pairs that contain a NaN tie, and so stay where they are" {
+  expect_sorted_pairs([(2, nan), (1, nan)], [(2, nan), (1, nan)])
+}
+
+test "apply_with goes by the caller's order alone, even among NaNs" {
+  var wide = [3.0, nan, 1.0], narrow = wide.map(F32)
+  sorting(3).apply_with(edit wide, (a, b) => a < b)
+  sorting(3).apply_with(edit narrow, (a, b) => a < b)
+  expect "{wide}" == "[3, NaN, 1]" and "{narrow}" == "[3, NaN, 1]"
 }
 
 test "every way of applying a schedule finds a median of bytes" (given: [u8; 9]) {
