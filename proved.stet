@@ -68,17 +68,28 @@ pub fn select_byte(given: [u8], rank: Int) -> u8 {
 
 pub fn select_f32(given: [F32], rank: Int) -> F32 {
   claim succeeds == (0 <= rank < given.size)
-  claim if succeeds and given.all(item => not item.is_nan()) { result == given.sorted()[rank] }
+  claim if succeeds { floats_tie(result, given.sorted()[rank]) }
 
   select_item(given, rank)
 }
 
 pub fn select_f64(given: [F64], rank: Int) -> F64 {
   claim succeeds == (0 <= rank < given.size)
-  claim if succeeds and given.all(item => not item.is_nan()) { result == given.sorted()[rank] }
+  claim if succeeds { floats_tie(result, given.sorted()[rank]) }
 
   select_item(given, rank)
 }
+
+pub fn select_pair(given: [(Int, F64)], rank: Int) -> (Int, F64) {
+  claim succeeds == (0 <= rank < given.size)
+  claim if succeeds {
+    result == given.sorted()[rank] or (result.1.is_nan() and given.sorted()[rank].1.is_nan())
+  }
+
+  select_item(given, rank)
+}
+
+spec fn floats_tie<T: Float + Ordered>(a: T, b: T) -> Bool { a == b or (a.is_nan() and b.is_nan()) }
 
 pub fn select_text(given: [Text], rank: Int) -> Text {
   claim succeeds == (0 <= rank < given.size)

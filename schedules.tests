@@ -397,10 +397,13 @@ test "a column keeps its NaN, and the item that it meets" {
   expect rows[0][0].is_nan() and rows[1][0] == 2.0 and rows[0][1] == 1.0 and rows[1][1].is_nan()
 }
 
-// The two zeros tie, and a NaN is neither before nor after anything, yet all of these differ.
-const awkward_floats = [0.0, -0.0, 1.0, -1.0, 0.0 / 0.0]
+const nan = F64.nan()
+const infinity = F64.infinity()
 
-type Awkward = Int where 0 <= it < 5
+// The two zeros tie, and `<` puts a NaN neither before nor after anything, yet all of these differ.
+const awkward_floats = [0.0, -0.0, 1.0, -1.0, nan, infinity, -infinity]
+
+type Awkward = Int where 0 <= it < 7
 
 fn bits_of(items: [F64]) -> List<u64> { items.map(item => item.bits()) }
 
@@ -461,9 +464,6 @@ test "the order that README.md gives for NaNs agrees with the standard sort" (pi
     expect items[rank] == expected or (items[rank].is_nan() and expected.is_nan())
   }
 }
-
-const nan = F64.nan()
-const infinity = F64.infinity()
 
 // Returns the items as `apply` and `apply_to_columns` leave them, both as F64s and as F32s.
 fn applied_to_floats(schedule: Schedule, given: [F64]) -> List<List<F64>> {
@@ -545,6 +545,74 @@ test "apply_with goes by the caller's order alone, even among NaNs" {
   sorting(3).apply_with(edit wide, (a, b) => a < b)
   sorting(3).apply_with(edit narrow, (a, b) => a < b)
   expect "{wide}" == "[3, NaN, 1]" and "{narrow}" == "[3, NaN, 1]"
+}
+
+// Items that tie are given the same key, which is none if they contain a NaN.
+fn float_key(item: F64) -> F64? {
+  if item.is_nan() { none } else { item }
+}
+
+fn pair_key(item: (F64, F32)) -> (F64, F32)? {
+  if item.0.is_nan() or item.1.is_nan() { none } else { item }
+}
+
+// Returns schedules of every kind that are right for these two runs.
+fn right_schedules(first: Size, second: Size, rank: Int) -> List<Schedule> {
+  length = first + second
+  merge = merging(first, second)
+
+  // This one starts with every step backward.
+  backward = sorting(length).steps.map(step => Step { low: step.high, high: step.low })
+  by_hand = Schedule.of(:sort(length), backward + sorting(length).steps)
+  [sorting(length), selecting(length, [rank]), merge, merge.trimmed([rank]), by_hand]
+}
+
+fn expect_standard_order<T: Ordered + Plain, K: Equal>(
+  items: [T],
+  first: Position,
+  rank: Position,
+  key: fn(T) -> K,
+) {
+  expected = items.sorted()
+  runs = items[..first].sorted() + items[first..].sorted()
+  for schedule in right_schedules(first, items.size - first, rank) {
+    expect schedule.check() succeeds
+    for actual in applied_in_standard_order(
+      schedule,
+      if schedule.job is :sort(_) { items } else { runs },
+    ) {
+      expect schedule.outputs.all(position => key(actual[position]) == key(expected[position]))
+    }
+  }
+}
+
+test "every kind of schedule orders floats as the standard sort does" (
+  picks: [Awkward; few],
+  first: Position,
+  rank: Position,
+) {
+  given = picks.map(pick => awkward_floats[pick])
+  expect_standard_order(given, first, rank, float_key)
+  expect_standard_order(given.map(F32), first, rank, item => float_key(item))
+}
+
+test "and pairs of floats too, wherever their NaNs are" (
+  picks: [(Awkward, Awkward); few],
+  first: Position,
+  rank: Position,
+) {
+  given = picks.map(((a, b)) => (awkward_floats[a], F32(awkward_floats[b])))
+  expect_standard_order(given, first, rank, pair_key)
+}
+
+test "apply orders lists of floats as the standard sort does" (picks: [List<Awkward>; few]) {
+  given = picks.map(list => list.map(pick => awkward_floats[pick]))
+  var items = copy given
+  sorting(few).apply(edit items)
+  for rank, expected in given.sorted() {
+    expect items[rank] == expected
+      or (items[rank].any(x => x.is_nan()) and expected.any(x => x.is_nan()))
+  }
 }
 
 test "every way of applying a schedule finds a median of bytes" (given: [u8; 9]) {
