@@ -1,16 +1,16 @@
 # Notes
 
 ## Open questions about the spec
-- **Should a NaN go last, as it does in the standard sort?** Today `apply` and `apply_to_columns` compare with `<`, so one NaN can silently spoil the other outputs. The median of `[1, 2, 3, 4, 7, 8, NaN, 5, 6]` comes out as 7, where the standard sort gives 5. Putting it last would add work to every step on floats.
+None.
 
 ## Rules that must always hold
-1. A schedule that the package builds puts the right item at every output that I asked for.
-2. The positions compared never depend on my values.
-3. Applying a schedule never loses or repeats one of my items.
+1. A schedule that the package builds gives every output that I ask for the item that the standard sort would put there, or one that ties with it, even with NaNs among my items. For a merge, that's when my runs are in order. For `apply_with`, the order is mine.
+2. The positions compared never depend on my values, NaN or not.
+3. Applying a schedule never loses or repeats one of my items, and that includes NaNs.
 4. No position appears twice in a round, and the rounds give the same result as the steps.
 5. Trimming leaves every output that I asked for unchanged.
 6. A schedule that fails its check comes with an input that it really gets wrong.
-7. A schedule that passes its check gets no input wrong.
+7. A schedule that passes its check gets no input wrong, even one with NaNs.
 
 ## Other rules
 - Items or a table of the wrong shape are refused, and left as they were.

@@ -52,7 +52,7 @@ pub proof fn zero_one_principle(steps: [Step], items: [Int], position: Int) {
   steps_commute_with_cut(steps, items, found + 1)
 }
 
-proof fn steps_commute_with_cut(steps: [Step], items: [Int], limit: Int) {
+pub proof fn steps_commute_with_cut(steps: [Step], items: [Int], limit: Int) {
   claim outcome(steps, cut(items, limit)) == cut(outcome(steps, items), limit)
 
   if steps.last() is some(last) {

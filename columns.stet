@@ -2,7 +2,7 @@
 
 part proofs/columns
 
-import ./steps { Step, after_step, all_fit, fits, outcome }
+import ./steps { Step, after_step, all_fit, fits, goes_before, is_less, outcome }
 
 // Every step is taken on this many columns before the next ones are started, so that their items
 // stay in the processor's cache.
@@ -83,7 +83,7 @@ inline fn take_step<T: Ordered + Plain>(step: Step, edit rows: [List<T>], from: 
 inline fn order_pairs<T: Ordered + Plain>(edit lows: [T], edit highs: [T]) {
   require lows.size == highs.size
   claim every i in 0..lows.size {
-    is_swapped = (old highs)[i] < (old lows)[i]
+    is_swapped = is_less((old highs)[i], (old lows)[i])
     identical(lows[i], if is_swapped { (old highs)[i] } else { (old lows)[i] })
       and identical(highs[i], if is_swapped { (old lows)[i] } else { (old highs)[i] })
   }
@@ -99,8 +99,8 @@ inline fn order_pair<T: Ordered + Plain>(edit lows: [T], edit highs: [T], i: Siz
   require i < lows.size, i < highs.size
 
   (first, second) = (lows[i], highs[i])
-  lows[i] = if second < first { second } else { first }
-  highs[i] = if second < first { first } else { second }
+  lows[i] = if goes_before(second, first) { second } else { first }
+  highs[i] = if goes_before(second, first) { first } else { second }
 }
 
 pub spec fn width_of<T: Exact>(rows: [List<T>]) -> Int {

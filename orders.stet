@@ -3,10 +3,9 @@
 // Each item is given a key, which is the number of items that belong before it. Keys compare just
 // as their items do, so the steps move both in the same way.
 
-import ./steps { Step, after_step, after_step_by, fits, has_rank, is_in_order, outcome, outcome_by }
-
-// The order that `apply` uses.
-pub spec fn is_less<T: Ordered>(a: T, b: T) -> Bool { a < b }
+import ./steps {
+  Step, after_step, after_step_by, fits, has_rank, is_in_order, is_less, outcome, outcome_by,
+}
 
 // Whether sorting the items would put this value, or one that ties with it, at the index `rank`.
 pub spec fn has_rank_by<T: Any>(

@@ -4,9 +4,9 @@
 must not panic
 
 import ./columns { column, has_width, width_of }
-import ./orders { has_rank_by, is_less }
+import ./orders { has_rank_by }
 import ./schedules
-import ./steps { has_rank, outcome }
+import ./steps { has_rank, is_less, outcome }
 
 pub fn select(given: [Int], rank: Int) -> Int {
   claim succeeds == (0 <= rank < given.size)
@@ -104,14 +104,14 @@ fn select_item<T: Ordered + Copy>(given: [T], rank: Int) -> T {
     any item in given { identical(item, result) }
   }
 
-  claim if succeeds and is_strict_weak_order(given, is_less) {
-    not (result < given.sorted()[rank]) and not (given.sorted()[rank] < result)
+  claim if succeeds {
+    not is_less(result, given.sorted()[rank]) and not is_less(given.sorted()[rank], result)
   }
 
   var items = copy given
   schedule = schedules.selecting(items.size, [rank])
   schedule.apply(edit items)
-  proof if is_strict_weak_order(given, is_less) {
+  proof {
     prove schedule.outputs.has(rank)
     rank_is_tied(given, given.sorted(), items[rank], rank, is_less)
   }
@@ -144,15 +144,13 @@ fn select_in_column<T: Ordered + Plain>(given: [List<T>], rank: Int, index: Size
   require given.all(row => index < row.size)
   spec items = column(given, index)
   claim succeeds == (0 <= rank < given.size and has_width(given, width_of(given)))
-  claim if succeeds and is_strict_weak_order(items, is_less) {
-    has_rank_by(items, result, rank, is_less)
-  }
+  claim if succeeds { has_rank_by(items, result, rank, is_less) }
 
   var rows = copy given
   schedule = schedules.selecting(rows.size, [rank])
   schedule.apply_to_columns(edit rows)
   proof schedules.outcome_is_right(schedule, items)
-  proof if is_strict_weak_order(items, is_less) { prove schedule.outputs.has(rank) }
+  prove schedule.outputs.has(rank)
 
   rows[rank][index]
 }

@@ -12,10 +12,11 @@ import ./batcher
 import ./bits { cut, is_right_at, is_zero_one, sorted_run_is_split, zero_one_principle, zeros }
 import ./columns { column, has_width, width_of }
 import ./mirror
-import ./orders { has_rank_by, is_in_order_by, is_less }
+import ./orders { has_rank_by, is_in_order_by }
 import ./rounds
 import ./steps {
-  all_fit, compare_and_select, compare_and_swap, has_rank, is_in_order, outcome, outcome_by,
+  all_fit, compare_and_select, compare_and_swap, has_rank, is_in_order, is_less, outcome,
+  outcome_by,
 }
 import ./trim
 import ./zero_one
@@ -236,8 +237,9 @@ fn Schedule.require_length(self, actual: Size) fails WrongLength {
   if actual != @length() { fail WrongLength { expected: @length(), actual } }
 }
 
-// Takes the steps in place, comparing with `<`. It copies both items at each step, which is the
-// fastest way for numbers. For items that own memory, such as Texts, `apply_with` is faster.
+// Takes the steps in place, in the standard sort's order: by `<`, except that items which are or
+// contain a NaN tie, and go last. It copies both items at each step, which is the fastest way for
+// numbers. For items that own memory, such as Texts, `apply_with` is faster.
 pub fn Schedule.apply<T: Ordered + Copy>(self, edit items: [T]) fails WrongLength {
   claim succeeds == (items.size == @length())
   claim identical(items, if succeeds { outcome(@steps, old items) } else { old items })
@@ -365,6 +367,7 @@ pub fn Schedule.check(self, max_work: Int = default_max_work) fails Counterexamp
 
   proof if found is none { bits_are_enough(self) }
   mistake = found else return
+  proof if @is_right() { bits_come_out_right(self, mistake.input, mistake.position) }
   var output = copy mistake.input
   @apply(edit output) catch _ { panic("the input was made with the schedule's length") }
   fail Counterexample { input: mistake.input, output, position: mistake.position }
@@ -414,7 +417,7 @@ pub spec fn Schedule.is_right(self) -> Bool {
 }
 
 // Whether these items are an input that the job has to handle, in this order. An order has to be
-// one that items can be sorted by, which `<` may not be if there's a NaN among them.
+// one that items can be sorted by, which a plain `<` may not be if there's a NaN among them.
 pub spec fn Job.allows_by<T: Any>(self, items: [T], is_before: fn(T, T) -> Bool) -> Bool {
   is_strict_weak_order(items, is_before) and match self {
     :sort(length) => items.size == length

@@ -394,7 +394,7 @@ test "no column is missed at the edge of a block" {
 test "a column keeps its NaN, and the item that it meets" {
   var rows: List<List<F64>> = [[0.0 / 0.0, 1.0], [2.0, 0.0 / 0.0]]
   sorting(2).apply_to_columns(edit rows)
-  expect rows[0][0].is_nan() and rows[1][0] == 2.0 and rows[0][1] == 1.0 and rows[1][1].is_nan()
+  expect rows[0][0] == 2.0 and rows[1][0].is_nan() and rows[0][1] == 1.0 and rows[1][1].is_nan()
 }
 
 const nan = F64.nan()
@@ -439,27 +439,40 @@ test "so do two records that tie but differ" {
   }
 }
 
+fn is_before_with_nans_last(a: F64, b: F64) -> Bool { a < b or (b.is_nan() and not a.is_nan()) }
+
+fn stepped(schedule: Schedule, given: [F64], is_before: fn(F64, F64) -> Bool) -> List<F64> {
+  var items = copy given
+  for step in schedule.steps {
+    if is_before(items[step.high], items[step.low]) { items.swap(step.low, step.high) }
+  }
+
+  items
+}
+
 test "no steps lose or repeat a float, even among ties and NaNs" (
   pairs: List<(Position, Position)>,
   picks: [Awkward; few],
 ) {
   schedule = arbitrary(:sort(few), pairs)
   given = picks.map(pick => awkward_floats[pick])
-  var expected = copy given
-  for step in schedule.steps {
-    if expected[step.high] < expected[step.low] { expected.swap(step.low, step.high) }
+  for items in applied_to_floats(schedule, given) {
+    expect bits_of(items).sorted() == bits_of(given).sorted()
+    expect bits_of(items) == bits_of(stepped(schedule, given, is_before_with_nans_last))
   }
 
-  for items in applied_each_way(schedule, given) {
-    expect bits_of(items).sorted() == bits_of(given).sorted()
-    expect bits_of(items) == bits_of(expected)
-  }
+  var swapped = copy given
+  schedule.apply_with(edit swapped, (a, b) => a < b)
+  expect bits_of(swapped).sorted() == bits_of(given).sorted()
+  expect bits_of(swapped) == bits_of(stepped(schedule, given, (a, b) => a < b))
 }
 
-test "the order that README.md gives for NaNs agrees with the standard sort" (picks: [Awkward; 9]) {
+test "apply_with agrees with the standard sort, given an order that puts NaNs last" (
+  picks: [Awkward; 9],
+) {
   given = picks.map(pick => awkward_floats[pick])
   var items = copy given
-  sorting(9).apply_with(edit items, (a, b) => a < b or (b.is_nan() and not a.is_nan()))
+  sorting(9).apply_with(edit items, is_before_with_nans_last)
   for rank, expected in given.sorted() {
     expect items[rank] == expected or (items[rank].is_nan() and expected.is_nan())
   }

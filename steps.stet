@@ -1,7 +1,7 @@
 // The compare-and-swap step, and what a list of them does to some items.
 
 // Compares the items at two positions, and leaves the lesser at `low` and the greater at `high`.
-// Equal items stay where they are. Either position may be the larger number.
+// Items that tie stay where they are. Either position may be the larger number.
 pub data Step { low: Size, high: Size }
 
 // Swaps the step's two items if they're out of order.
@@ -19,9 +19,25 @@ pub inline fn compare_and_select<T: Ordered + Copy>(step: Step, edit items: [T])
   claim identical(items, after_step(step, old items))
 
   (first, second) = (items[step.low], items[step.high])
-  items[step.low] = copy if second < first { second } else { first }
-  items[step.high] = copy if second < first { first } else { second }
+  items[step.low] = copy if goes_before(second, first) { second } else { first }
+  items[step.high] = copy if goes_before(second, first) { first } else { second }
 }
+
+// Whether the standard sort puts a before b. In this order of tests, floats take no branch.
+pub inline fn goes_before<T: Ordered>(a: T, b: T) -> Bool {
+  claim result == is_less(a, b)
+
+  // Only an item that is or contains a NaN fails `x <= x`. Asking `x == x` would make some tables
+  // of arrays ten times as slow.
+  a <= a and (not (b <= b) or a < b)
+}
+
+// The order that `apply` uses. Items that are or contain a NaN tie, and come after all the others.
+pub spec fn is_less<T: Exact + Ordered>(a: T, b: T) -> Bool {
+  if has_nan(a) or has_nan(b) { not has_nan(a) } else { a < b }
+}
+
+spec fn has_nan<T: Exact + Ordered>(item: T) -> Bool { item != item }
 
 // Whether a step compares two different positions of a list of this length.
 pub spec fn fits(step: Step, length: Int) -> Bool {
@@ -33,7 +49,7 @@ pub spec fn all_fit(steps: [Step], length: Int) -> Bool {
 }
 
 pub spec fn after_step<T: Exact + Ordered>(step: Step, items: [T]) -> [T] {
-  if fits(step, items.size) and items[step.high] < items[step.low] {
+  if fits(step, items.size) and is_less(items[step.high], items[step.low]) {
     items.swapped(step.low, step.high)
   } else {
     items
@@ -68,7 +84,7 @@ pub spec fn outcome_by<T: Any>(steps: [Step], items: [T], is_before: fn(T, T) ->
 
 // Whether the items at from..to are sorted.
 pub spec fn is_in_order<T: Exact + Ordered>(items: [T], from: Int, to: Int) -> Bool {
-  0 <= from and to <= items.size and every i in from + 1..to { items[i - 1] <= items[i] }
+  0 <= from and to <= items.size and every i in from + 1..to { not is_less(items[i], items[i - 1]) }
 }
 
 // Whether sorting the items would put this value at the index `rank`.

@@ -15,7 +15,8 @@ spec fn took_step<T: Exact + Ordered>(
     and has_width(after, width)
     and every position in 0..before.size {
       every index in 0..width {
-        is_swapped = from <= index < to and before[step.high][index] < before[step.low][index]
+        is_swapped =
+          from <= index < to and is_less(before[step.high][index], before[step.low][index])
         source = if is_swapped and position == step.low {
           step.high
         } else if is_swapped and position == step.high {

@@ -36,6 +36,21 @@ proof fn output_has_rank(schedule: Schedule, items: [Int]) {
   }
 }
 
+// The converse of `bits_are_enough`, for one input and one output.
+proof fn bits_come_out_right(schedule: Schedule, input: [u8], position: Int) {
+  require schedule.is_right(), is_zero_one(input), schedule.job.allows(input)
+  require schedule.outputs.has(position), input.size <= 1 << 48
+  claim is_right_at(schedule.steps, input, position)
+
+  items = input.map(bit => Int(bit))
+  prove cut(items, 1) == input
+  prove schedule.job.allows(items)
+  bits.steps_commute_with_cut(schedule.steps, items, 1)
+  found = outcome(schedule.steps, items)[position]
+  prove has_rank(items, found, position)
+  prove items.count(item => item < 1) == zeros(input)
+}
+
 proof fn sort_is_right(schedule: Schedule, length: Size) {
   require schedule.job == :sort(length), batcher.sorts(schedule.steps, 0, length)
   claim schedule.is_right()
