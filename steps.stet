@@ -23,13 +23,13 @@ pub inline fn compare_and_select<T: Ordered + Copy>(step: Step, edit items: [T])
   items[step.high] = copy if goes_before(second, first) { first } else { second }
 }
 
-// Whether the standard sort puts a before b. In this order of tests, floats take no branch.
+// Whether the standard sort puts a before b. It makes the same three comparisons whatever they are,
+// where `and` and `or` would branch on a NaN.
 pub inline fn goes_before<T: Ordered>(a: T, b: T) -> Bool {
   claim result == is_less(a, b)
 
-  // Only an item that is or contains a NaN fails `x <= x`. Asking `x == x` would make some tables
-  // of arrays ten times as slow.
-  a <= a and (not (b <= b) or a < b)
+  // Only an item that is or contains a NaN fails `x <= x`. For arrays, `x == x` is much slower.
+  (a <= a) & ((not (b <= b)) | (a < b))
 }
 
 // The order that `apply` uses. Items that are or contain a NaN tie, and come after all the others.

@@ -21,9 +21,18 @@ fn medians<T: Ordered + Plain>(signal: [T]) -> List<T> {
   found
 }
 
+// As a float, the greatest byte stands for a NaN, so every type has the same medians.
+const levels = List.filled_by(256, byte => if byte == 255 { F64.nan() } else { F64(byte) })
+
+fn float_medians<T: Float + Ordered>(signal: [u8]) -> List<u8> {
+  medians(signal.map(byte => T(levels[byte]))).map(item => {
+    u8(F64(item).min_ignoring_nan(255.0).to_int() else panic("it was a byte"))
+  })
+}
+
 fn main() {
   signal = io.read("signal")
   ints = medians(signal.map(Int)).map(item => u8(item))
-  floats = medians(signal.map(F64)).map(item => u8(item.to_int() else panic("it was a byte")))
+  floats = float_medians<F32>(signal) + float_medians<F64>(signal)
   io.save("medians", medians(signal) + ints + floats)
 }

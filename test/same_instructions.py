@@ -17,6 +17,7 @@ from pathlib import Path
 
 WIDTH = 1100  # Two whole blocks of columns, and part of a third.
 SIZE = 9 * WIDTH
+NAN = 255  # The probe makes this byte a NaN, for both sizes of float.
 
 rng = random.Random(1)
 SIGNALS = {
@@ -25,6 +26,8 @@ SIGNALS = {
     "falling": [255 - i * 256 // SIZE for i in range(SIZE)],
     "many ties": [rng.randrange(2) for _ in range(SIZE)],
     "random": [rng.randrange(256) for _ in range(SIZE)],
+    "half NaNs": [rng.choice([NAN, rng.randrange(NAN)]) for _ in range(SIZE)],
+    "all NaNs": [NAN] * SIZE,
 }
 
 
@@ -38,9 +41,9 @@ def count_instructions(folder, name, signal):
     if run.returncode != 0:
         sys.exit(f"the probe failed on {name}:\n{run.stderr}")
 
-    # There are three types of item, and two ways to apply the schedule.
+    # There are four types of item, and two ways to apply the schedule.
     medians = bytes(statistics.median(signal[column::WIDTH]) for column in range(WIDTH))
-    if (folder / "medians").read_bytes() != medians * 6:
+    if (folder / "medians").read_bytes() != medians * 8:
         sys.exit(f"the medians are wrong on {name}")
 
     return int(re.search(r"Collected : (\d+)", run.stderr)[1])
