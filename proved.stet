@@ -91,6 +91,37 @@ pub fn select_pair(given: [(Int, F64)], rank: Int) -> (Int, F64) {
 
 spec fn floats_tie<T: Float + Ordered>(a: T, b: T) -> Bool { a == b or (a.is_nan() and b.is_nan()) }
 
+// Whether a run's numbers are in order, and any NaNs follow them.
+spec fn is_float_run<T: Float + Ordered>(run: [T]) -> Bool {
+  every i in 1..run.size { run[i].is_nan() or run[i - 1] <= run[i] }
+}
+
+// This is only here to have the next function proved for both sizes of float.
+pub fn select_in_merges(f32s: [F32], f64s: [F64], first: Size, rank: Int) -> (F32, F64) {
+  require first <= f32s.size, first <= f64s.size
+
+  (select_in_merge(f32s, first, rank), select_in_merge(f64s, first, rank))
+}
+
+// The first run ends at `first`, and the second is the rest.
+fn select_in_merge<T: Float + Ordered>(given: [T], first: Size, rank: Int) -> T {
+  require first <= given.size
+  spec has_runs = is_float_run(given[..first]) and is_float_run(given[first..])
+  claim succeeds == (0 <= rank < given.size)
+  claim if succeeds and has_runs { floats_tie(result, given.sorted()[rank]) }
+
+  var items = copy given
+  schedule = schedules.merging(first, given.size - first).trimmed([rank])
+  schedule.apply(edit items)
+  proof if has_runs {
+    prove schedule.outputs.has(rank)
+    prove schedule.job.allows_by(given, is_less)
+    rank_is_tied(given, given.sorted(), items[rank], rank, is_less)
+  }
+
+  items[rank]
+}
+
 pub fn select_text(given: [Text], rank: Int) -> Text {
   claim succeeds == (0 <= rank < given.size)
   claim if succeeds { result == given.sorted()[rank] }
