@@ -11,6 +11,8 @@ None.
 5. Trimming leaves every output that I asked for unchanged.
 6. A schedule that fails its check comes with an input that it really gets wrong.
 7. A schedule that passes its check gets no input wrong, even one with NaNs.
+8. Each item of a filter's result is exactly what applying the schedule to that place's window leaves at that rank, even for a wrong schedule, down to the sign of a zero.
+9. The places that a filter reads never depend on my values.
 
 ## Other rules
 - Items or a table of the wrong shape are refused, and left as they were.
@@ -24,3 +26,12 @@ None.
 - A merge is checked only on runs that are in order.
 - Trimming removes just the steps that no chain of later steps links to a wanted output. A linked step stays even if the output would be the same without it.
 - A "small" schedule is one whose check is no more work than a sort of 32 items, unless the caller changes the limit. A larger one is refused before any input is tried.
+- A filter gives a result for each rank, in the order listed, with repeats. Its windows read only the input, which is left unchanged.
+- A window has an offset for each of the schedule's positions, in order. An offset may be any Int, and may be repeated.
+- A centered run of even length has its extra item before the place. A centered rectangle is listed row by row from the top left.
+- Where a window reaches outside, the caller chooses the nearest item, a mirror that doesn't repeat the end, a fill, or to keep only the places whose whole window is inside.
+- A filter refuses a window of the wrong length, a rank that isn't an output, a merging schedule and a picture with uneven rows, even if the input is empty or no rank is wanted. If several are wrong, it names the first in that order.
+- A schedule is a merging one if its job is `:merge`, even if it's hand-written or one of its runs is empty.
+- An input that's empty, or smaller than the window, isn't refused. A picture whose rows are empty keeps them, except with `:inside`, which drops them.
+- A centered run or rectangle with a side of 0 has no offsets.
+- A filter's working memory doesn't grow with a signal's length, a picture's height or the reach of the offsets. It takes at most about twice as long as filling a table of columns by hand for each row.
