@@ -6,6 +6,23 @@ pub type Edge<T: Plain> =
   | fill(T)  // This item stands in.
   | inside   // Only the places whose whole window is inside are kept.
 
+// The places from..to of a line.
+pub data Span { from: Size, to: Size } where from <= to
+
+// Returns the places of a line that a result keeps, given a window's offsets along it.
+pub fn kept_places<T: Plain>(offsets: [Int], size: Size, edge: Edge<T>) -> Span {
+  if edge is not :inside { return Span { from: 0, to: size } }
+
+  var from = 0, to = size
+  for offset in offsets {
+    if not (-size < offset < size) { return Span { from: 0, to: 0 } }
+    from = max(from, -offset)
+    to = min(to, size - offset)
+  }
+
+  Span { from, to: max(from, to) }
+}
+
 // Appends the item that's at this offset from each of the places from..to.
 pub fn append_shifted<T: Plain>(
   line: [T],

@@ -6,14 +6,16 @@ must be proved
 must not panic
 must terminate
 
-part proofs/schedules
+part filters, proofs/schedules
 
 import ./batcher
 import ./bits { cut, is_right_at, is_zero_one, sorted_run_is_split, zero_one_principle, zeros }
 import ./columns { column, has_width, width_of }
+import ./edges
 import ./mirror
 import ./orders { has_rank_by, is_in_order_by }
 import ./rounds
+import ./sliding
 import ./steps {
   all_fit, compare_and_select, compare_and_swap, has_rank, is_in_order, is_less, outcome,
   outcome_by,
@@ -198,11 +200,7 @@ pub fn Schedule.trimmed(self, wanted: [Int]) -> Schedule fails NotAnOutput {
     trim.keeps_outputs(result.steps, @steps, trim.marked(wanted, @length()))
   }
 
-  is_output = marks(@outputs, @length())
-  for position in wanted {
-    if is_output.get(position) != true { fail NotAnOutput { position } }
-  }
-
+  @require_outputs(wanted)
   is_wanted = marks(wanted, @length())
 
   // allow(slow-guard): as in `untrimmed`.
@@ -210,6 +208,13 @@ pub fn Schedule.trimmed(self, wanted: [Int]) -> Schedule fails NotAnOutput {
     job: @job,
     steps: trim.needed_steps(@steps, is_wanted),
     outputs: @outputs.filter(position => is_wanted[position]),
+  }
+}
+
+fn Schedule.require_outputs(self, wanted: [Int]) fails NotAnOutput {
+  is_output = marks(@outputs, @length())
+  for position in wanted {
+    if is_output.get(position) != true { fail NotAnOutput { position } }
   }
 }
 

@@ -1,0 +1,63 @@
+// The calls that slide a schedule over a signal.
+
+part of schedules
+
+// What a filter does where a window reaches outside the input: `:nearest`, `:mirror`, `:fill(item)`
+// or `:inside`.
+pub type Edge<T: Plain> = edges.Edge<T>
+
+// Returns the window of this many items around a place. An even run has its extra item before the
+// place, so a run of four is -2, -1, 0, 1.
+pub fn centered_run(length: Size) -> List<Int> { List.filled_by(length, i => i - length / 2) }
+
+// A window has more or fewer offsets than the schedule has positions.
+pub data WrongWindow { positions: Size, offsets: Size }
+
+WrongWindow is Shown {
+  fn text(self) -> Text {
+    "the window has {@offsets.with_noun("offset", "offsets")}, "
+      + "but the schedule has {@positions.with_noun("position", "positions")}"
+  }
+}
+
+// A filter was given a merging schedule.
+pub data NotASort {}
+
+NotASort is Shown {
+  fn text(self) -> Text {
+    "a merging schedule can't filter, since a window isn't two sorted runs"
+  }
+}
+
+fn Schedule.require_filter(self, offsets: Size, ranks: [Int])
+    fails WrongWindow | NotAnOutput | NotASort {
+  if offsets != @length() { fail WrongWindow { positions: @length(), offsets } }
+  @require_outputs(ranks)
+  if @job is :merge(_, _) { fail NotASort {} }
+}
+
+// Applies the schedule to the window of each place in the signal, and returns the items that it
+// leaves at this rank. The window has an offset from the place for each of the schedule's
+// positions.
+pub fn Schedule.filter_signal<T: Ordered + Plain>(
+  self,
+  signal: [T],
+  window: [Int],
+  edge: Edge<T>,
+  rank: Int,
+) -> List<T> fails WrongWindow | NotAnOutput | NotASort {
+  var results = @filter_signal_ranks(signal, window, edge, [rank])
+  results.remove(0)
+}
+
+// Does that for several ranks in one pass, and returns a signal for each, in the order listed.
+pub fn Schedule.filter_signal_ranks<T: Ordered + Plain>(
+  self,
+  signal: [T],
+  window: [Int],
+  edge: Edge<T>,
+  ranks: [Int],
+) -> List<List<T>> fails WrongWindow | NotAnOutput | NotASort {
+  @require_filter(window.size, ranks)
+  sliding.filter_signal(@steps, signal, window, edge, ranks)
+}
