@@ -23,7 +23,24 @@ pub fn kept_places<T: Plain>(offsets: [Int], size: Size, edge: Edge<T>) -> Span 
   Span { from, to: max(from, to) }
 }
 
-// Appends the item that's at this offset from each of the places from..to.
+// Returns the index that's read for this offset from a place, or none if the fill is.
+pub fn index_read<T: Plain>(place: Size, offset: Int, size: Size, edge: Edge<T>) -> Int? {
+  require place < size
+
+  if -place <= offset < size - place { return place + offset }
+  match edge {
+    :nearest | :inside => if offset < 0 { 0 } else { size - 1 }
+    :mirror => {
+      period = mirror_period(size)
+      phase = mirror_phase(place, offset, period)
+      if phase < size { phase } else { period - phase }
+    }
+    :fill(_) => none
+  }
+}
+
+// Appends the item that's at this offset from each of the places from..to. An empty line is all
+// fill, like a row that's outside a picture.
 pub fn append_shifted<T: Plain>(
   line: [T],
   offset: Int,
@@ -32,7 +49,7 @@ pub fn append_shifted<T: Plain>(
   edge: Edge<T>,
   edit out: List<T>,
 ) {
-  require from < to <= line.size
+  require from <= to, line.size > 0 or edge is :fill(_)
 
   if -from <= offset <= line.size - to {
     out.extend(line[from + offset..to + offset])
@@ -58,7 +75,7 @@ fn append_padded<T: Plain>(
   after: T,
   edit out: List<T>,
 ) {
-  require from <= to <= line.size
+  require from <= to
 
   if offset <= -to {
     out.grow_by(to - from, before)
@@ -75,7 +92,7 @@ fn append_padded<T: Plain>(
 // A mirrored line runs forward and backward in turn. Each run is copied whole, so a far offset
 // costs little more than a near one.
 fn append_mirrored<T: Plain>(line: [T], offset: Int, from: Size, to: Size, edit out: List<T>) {
-  require from <= to <= line.size
+  require from <= to, line.size > 0
 
   period = mirror_period(line.size)
   var place = from

@@ -1,4 +1,4 @@
-// The calls that slide a schedule over a signal.
+// The calls that slide a schedule over a signal or a picture.
 
 part of schedules
 
@@ -6,9 +6,26 @@ part of schedules
 // or `:inside`.
 pub type Edge<T: Plain> = edges.Edge<T>
 
+pub type Offset = sliding.Offset
+
 // Returns the window of this many items around a place. An even run has its extra item before the
 // place, so a run of four is -2, -1, 0, 1.
 pub fn centered_run(length: Size) -> List<Int> { List.filled_by(length, i => i - length / 2) }
+
+// Returns the window of a rectangle around a place, row by row from the top left. Each side is
+// centered as a run is.
+pub fn centered_rectangle(height: Size, width: Size) -> List<Offset> {
+  var window = List<Offset>()
+  if width == 0 { return window }  // However many rows it has.
+
+  for row in 0..height {
+    for column in 0..width {
+      window.push(Offset { down: row - height / 2, right: column - width / 2 })
+    }
+  }
+
+  window
+}
 
 // A window has more or fewer offsets than the schedule has positions.
 pub data WrongWindow { positions: Size, offsets: Size }
@@ -60,4 +77,30 @@ pub fn Schedule.filter_signal_ranks<T: Ordered + Plain>(
 ) -> List<List<T>> fails WrongWindow | NotAnOutput | NotASort {
   @require_filter(window.size, ranks)
   sliding.filter_signal(@steps, signal, window, edge, ranks)
+}
+
+// Does what `filter_signal` does, to a picture. That's a list of equally long rows.
+pub fn Schedule.filter_picture<T: Ordered + Plain>(
+  self,
+  picture: [List<T>],
+  window: [Offset],
+  edge: Edge<T>,
+  rank: Int,
+) -> List<List<T>> fails WrongWindow | NotAnOutput | NotASort | UnevenRow {
+  var results = @filter_picture_ranks(picture, window, edge, [rank])
+  results.remove(0)
+}
+
+// Does that for several ranks in one pass, and returns a picture for each, in the order listed.
+pub fn Schedule.filter_picture_ranks<T: Ordered + Plain>(
+  self,
+  picture: [List<T>],
+  window: [Offset],
+  edge: Edge<T>,
+  ranks: [Int],
+) -> List<List<List<T>>> fails WrongWindow | NotAnOutput | NotASort | UnevenRow {
+  @require_filter(window.size, ranks)
+  width = if picture.is_empty() { 0 } else { picture[0].size }
+  if picture.find_where(row => row.size != width) is some(index) { fail UnevenRow { index } }
+  sliding.filter_picture(@steps, picture, width, window, edge, ranks)
 }

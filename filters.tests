@@ -101,3 +101,70 @@ test "a filter's failures say what was wrong" {
     == "the window has 1 offset, but the schedule has 9 positions"
   expect "{NotASort {}}" == "a merging schedule can't filter, since a window isn't two sorted runs"
 }
+
+const picture_p: List<List<Int>> = [[1, 9, 2, 7], [8, 3, 12, 4], [5, 11, 6, 10]]
+
+fn offsets_of(pairs: [(Int, Int)]) -> List<Offset> {
+  pairs.map(((down, right)) => Offset { down, right })
+}
+
+fn picture_medians(picture: [List<Int>], window: [Offset], edge: Edge<Int>) -> List<List<Int>> {
+  median_of(window.size).filter_picture(picture, window, edge, window.size / 2)
+}
+
+test "a rectangle is listed row by row, and each side is centered as a run is" {
+  expect centered_rectangle(2, 3)
+    == offsets_of([(-1, -1), (-1, 0), (-1, 1), (0, -1), (0, 0), (0, 1)])
+  expect centered_rectangle(3, 2)
+    == offsets_of([(-1, -1), (-1, 0), (0, -1), (0, 0), (1, -1), (1, 0)])
+  expect centered_rectangle(0, 1 << 56).is_empty() and centered_rectangle(1 << 56, 0).is_empty()
+}
+
+test "the 3 by 3 median follows each edge rule" {
+  square = centered_rectangle(3, 3)
+  expect picture_medians(picture_p, square, :nearest)
+    == [[3, 3, 7, 7], [5, 6, 7, 7], [5, 6, 10, 10]]
+  expect picture_medians(picture_p, square, :mirror) == [[3, 8, 4, 7], [8, 6, 7, 6], [5, 8, 6, 10]]
+  expect picture_medians(picture_p, square, :fill(0)) == [[0, 2, 3, 0], [3, 6, 7, 4], [0, 5, 4, 0]]
+  expect picture_medians(picture_p, square, :inside) == [[6, 7]]
+}
+
+test "a window may be a plus shape" {
+  plus = offsets_of([(-1, 0), (0, -1), (0, 0), (0, 1), (1, 0)])
+  expect picture_medians(picture_p, plus, :nearest) == [[1, 3, 7, 7], [5, 9, 4, 7], [5, 6, 10, 10]]
+}
+
+test "inside drops each row that has no place left" {
+  expect picture_medians(picture_p, centered_rectangle(1, 3), :inside) == [[2, 7], [8, 4], [6, 10]]
+  expect picture_medians(picture_p, centered_rectangle(3, 1), :inside) == [[5, 9, 6, 7]]
+  expect picture_medians(picture_p, centered_rectangle(1, 5), :inside).is_empty()
+}
+
+test "a picture may have no rows, or empty ones" {
+  (picture, edge) = (List.filled(each(0, 4), List<Int>()), any_edge())
+  found = picture_medians(picture, centered_rectangle(3, 3), edge)
+  expect if edge is :inside { found.is_empty() } else { found == picture }
+}
+
+test "there's a picture for each rank, in the order listed and with repeats" {
+  above = offsets_of([(-1, 0), (0, 0)])
+  greater: List<List<Int>> = [[8, 9, 12, 7], [8, 11, 12, 10]]
+  expect sorting(2).filter_picture_ranks(picture_p, above, :inside, [1, 0, 1])
+    == [greater, [[1, 3, 2, 4], [5, 3, 6, 4]], greater]
+  expect sorting(2).filter_picture_ranks(picture_p, above, any_edge(), []).is_empty()
+}
+
+test "a picture with uneven rows is refused, even if no rank is wanted" {
+  uneven: List<List<Int>> = [[1, 2], [3, 4], [5]]
+  square = centered_rectangle(3, 3)
+  expect median_of(9).filter_picture(uneven, square, any_edge(), 4) fails UnevenRow { index: 2 }
+  expect median_of(9).filter_picture_ranks(uneven, square, :inside, []) fails UnevenRow { index: 2 }
+  expect picture_medians([[], [1]], square, :mirror) fails UnevenRow { index: 1 }
+}
+
+test "a wrong window, a wrong rank or a merge is refused for a picture too" {
+  (picture, square) = (picture_p[..each(0, 3)], centered_rectangle(2, 2))
+  expect median_of(9).filter_picture(picture, square, :mirror, 4) fails WrongWindow { .. }
+  expect median_of(4).filter_picture(picture, square, :mirror, 1) fails NotAnOutput { position: 1 }
+  expect merging(2, 2).filter_picture(picture, square, :mirror, 1) fails NotASort {}
+}
