@@ -1,3 +1,5 @@
+import random
+
 const signal_s: List<Int> = [4, 9, 2, 8, 3]
 
 fn median_of(length: Size) -> Schedule { selecting(length, [length / 2]) }
@@ -167,4 +169,151 @@ test "a wrong window, a wrong rank or a merge is refused for a picture too" {
   expect median_of(9).filter_picture(picture, square, :mirror, 4) fails WrongWindow { .. }
   expect median_of(4).filter_picture(picture, square, :mirror, 1) fails NotAnOutput { position: 1 }
   expect merging(2, 2).filter_picture(picture, square, :mirror, 1) fails NotASort {}
+}
+
+// The plain version of a filter, which takes one window at a time through `apply`. A signal is a
+// picture with one row.
+
+// Returns the index that stands in for this one, or none if it's outside and nothing does.
+fn plain_index(at: i128, size: Size, edge: Edge<F64>) -> Int? {
+  if 0 <= at < size { return Int(at) }
+  match edge {
+    :nearest => if at < 0 { 0 } else { size - 1 }
+    :mirror => {
+      var there_and_back = List.filled_by(size, i => i)
+      for i in reverse 1..size - 1 { there_and_back.push(i) }
+      there_and_back[Int((if at < 0 { -at } else { at }) % there_and_back.size)]
+    }
+    :fill(_) | :inside => none
+  }
+}
+
+// Returns none if the place isn't kept.
+fn plain_window(
+  picture: [List<F64>],
+  row: Size,
+  column: Size,
+  window: [Offset],
+  edge: Edge<F64>,
+) -> List<F64>? {
+  var items = List<F64>()
+  for offset in window {
+    y = plain_index(i128(row) + offset.down, picture.size, edge)
+    x = plain_index(i128(column) + offset.right, picture[row].size, edge)
+    if y is some(down) and x is some(across) {
+      items.push(picture[down][across])
+    } else {
+      :fill(item) = edge else return none
+      items.push(item)
+    }
+  }
+
+  items
+}
+
+fn plain_filter(
+  schedule: Schedule,
+  picture: [List<F64>],
+  window: [Offset],
+  edge: Edge<F64>,
+  rank: Int,
+) -> List<List<F64>> {
+  var rows = List<List<F64>>()
+  for row in 0..picture.size {
+    var found = List<F64>()
+    for column in 0..picture[row].size {
+      var items = plain_window(picture, row, column, window, edge) else continue
+      schedule.apply(edit items)
+      found.push(items[rank])
+    }
+
+    if edge is not :inside or not found.is_empty() { rows.push(found) }
+  }
+
+  rows
+}
+
+// Filters the picture, and its first row as a signal, with every edge rule.
+fn expect_plain_results(schedule: Schedule, picture: [List<F64>], window: [Offset], ranks: [Int]) {
+  for edge in [Edge<F64>.nearest, :mirror, :fill(-0.0), :fill(F64.nan()), :inside] {
+    expect schedule.filter_picture_ranks(picture, window, edge, ranks).map(bits_in)
+      == ranks.map(rank => bits_in(plain_filter(schedule, picture, window, edge, rank)))
+
+    signal = picture.first() else continue
+    flat = window.map(offset => Offset { ..offset, down: 0 })
+    found = schedule.filter_signal_ranks(signal, window.map(offset => offset.right), edge, ranks)
+    expect bits_in(found) == bits_in(
+      ranks.map(rank => plain_filter(schedule, picture[..1], flat, edge, rank).flatten())
+    )
+  }
+}
+
+// About half of the items are ones that tie but differ, and the rest are seldom alike.
+fn random_picture(height: Size, width: Size, seed: Int) -> List<List<F64>> {
+  var rng = random.new(seed)
+  List.filled_by(height, _ => List.filled_by(width, _ => {
+    [0.0, -0.0, F64.nan()].get(rng.below(6)) else (rng.float() - 0.5)
+  }))
+}
+
+const window_size = 4
+
+type WindowPosition = Int where 0 <= it < window_size
+type Side = Int where 0 <= it <= 7
+type Near = Int where -3 <= it <= 3
+type Reach = near(Near) | past_the_edge(i8) | far(Int)
+
+fn Reach.offset(self) -> Int {
+  match self {
+    :near(offset) => offset
+    :past_the_edge(offset) => Int(offset) / 8
+    :far(offset) => offset
+  }
+}
+
+// Makes a schedule of whichever pairs are valid steps. It seldom sorts.
+fn any_steps(pairs: [(WindowPosition, WindowPosition)]) -> Schedule {
+  steps = pairs.map(((low, high)) => Step { low, high })
+  Schedule.of(:sort(window_size), steps.filter(step => step.low != step.high))
+}
+
+test "any steps over a small window give what the plain version does" (
+  pairs: List<(WindowPosition, WindowPosition)>,
+  offsets: [(Near, Near); window_size],
+  ranks: [WindowPosition; 3],
+  height: Side,
+  width: Side,
+  seed: u8,
+) {
+  expect_plain_results(
+    any_steps(pairs),
+    random_picture(height, width, seed),
+    offsets.map(((down, right)) => Offset { down, right }),
+    ranks.map(rank => Int(rank)),
+  )
+}
+
+test "and so do they over a window that reaches any distance" (
+  pairs: List<(WindowPosition, WindowPosition)>,
+  offsets: [(Reach, Reach); window_size],
+  height: Side,
+  width: Side,
+  seed: u8,
+) {
+  window = offsets.map(((down, right)) => Offset { down: down.offset(), right: right.offset() })
+  expect_plain_results(any_steps(pairs), random_picture(height, width, seed), window, [0, 1, 2, 3])
+}
+
+test "the farthest offsets in both directions give what the plain version does" {
+  (least, greatest) = (Int.min_value(), Int.max_value())
+  window = offsets_of([(least, greatest), (greatest, least), (0, least), (greatest, 0)])
+  picture = random_picture(each(1, 2, 4), each(1, 2, 6), 1)
+  expect_plain_results(any_steps([]), picture, window, [0, 1, 2, 3])
+}
+
+test "no place is missed or misread where one strip of a long row meets the next" {
+  width = sliding.strip_width + each(-1, 0, 1, sliding.strip_width + 700)
+  reach = each(1, sliding.strip_width + 300)
+  window = offsets_of([(0, -reach), (1, 0), (0, reach)])
+  expect_plain_results(sorting(3), random_picture(2, width, 2), window, [2, 0])
 }

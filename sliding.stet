@@ -6,7 +6,7 @@ import ./edges { Edge, Span, kept_places }
 import ./steps { Step }
 
 // The table has at most this many columns, however long the line is.
-const strip_width = 2048
+pub const strip_width = 2048
 
 // An offset in a picture, in rows down and columns right. Either may be negative.
 pub data Offset { down: Int, right: Int }
