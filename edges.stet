@@ -9,6 +9,8 @@ pub type Edge<T: Plain> =
 // The places from..to of a line.
 pub data Span { from: Size, to: Size } where from <= to
 
+pub fn Span.size(self) -> Size { @to - @from }
+
 // Returns the places of a line that a result keeps, given a window's offsets along it.
 pub fn kept_places<T: Plain>(offsets: [Int], size: Size, edge: Edge<T>) -> Span {
   if edge is not :inside { return Span { from: 0, to: size } }

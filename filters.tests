@@ -317,3 +317,10 @@ test "no place is missed or misread where one strip of a long row meets the next
   window = offsets_of([(0, -reach), (1, 0), (0, reach)])
   expect_plain_results(sorting(3), random_picture(2, width, 2), window, [2, 0])
 }
+
+test "nor where one band of a narrow picture's rows meets the next" {
+  width = each(1, 7, sliding.strip_width / 2)
+  height = sliding.strip_width / width + each(0, 1, 5)
+  window = offsets_of([(-1, 0), (0, min(width - 1, 2)), (2, 0)])
+  expect_plain_results(sorting(3), random_picture(height, width, 3), window, [2, 0])
+}

@@ -1,18 +1,15 @@
-// Slides steps over a signal, or over each row of a picture. The windows of a strip of places are
-// copied into a table, a column for each, and the steps are taken on all of its columns at once.
+// Slides steps over a signal or a picture. The windows of some of its places are copied into a
+// table, a column for each, and the steps are taken on all of those columns at once.
 
 import ./columns
 import ./edges { Edge, Span, kept_places }
 import ./steps { Step }
 
-// The table has at most this many columns, however long the line is.
+// The table has at most this many columns, however large the input is.
 pub const strip_width = 2048
 
 // An offset in a picture, in rows down and columns right. Either may be negative.
 pub data Offset { down: Int, right: Int }
-
-// Where one position of a window gets its items: from this line, at this offset from each place.
-data Source<T: Plain> { line: [T], offset: Int }
 
 // Returns a filtered signal for each rank.
 pub fn filter_signal<T: Ordered + Plain>(
@@ -22,9 +19,22 @@ pub fn filter_signal<T: Ordered + Plain>(
   edge: Edge<T>,
   ranks: [Int],
 ) -> List<List<T>> {
-  var table = List.filled(window.size, List<T>())
-  sources = window.map(offset => Source { line: signal, offset })
-  filter_line(steps, sources, edge, kept_places(window, signal.size, edge), ranks, edit table)
+  places = kept_places(window, signal.size, edge)
+  var filtered = with_room<T>(ranks.size, places.size())
+  var table = List.filled(window.size, List<T>()), from = places.from
+  while from < places.to {
+    strip = Span { from, to: min(from + strip_width, places.to) }
+    for position, offset in window {
+      table[position].clear()
+      edges.append_shifted(signal, offset, strip.from, strip.to, edge, edit table[position])
+    }
+
+    columns.apply(steps, edit table, strip.size())
+    for index, rank in ranks { filtered[index].extend(table[rank]) }
+    from = strip.to
+  }
+
+  filtered
 }
 
 // Returns a filtered picture for each rank.
@@ -38,53 +48,82 @@ pub fn filter_picture<T: Ordered + Plain>(
 ) -> List<List<List<T>>> {
   rows = kept_places(window.map(offset => offset.down), picture.size, edge)
   places = kept_places(window.map(offset => offset.right), width, edge)
-  var results = List.filled(ranks.size, List<List<T>>())
-  if edge is :inside and places.from == places.to { return results }
+  if edge is :inside and places.size() == 0 { return with_room<List<T>>(ranks.size, 0) }
 
-  var table = List.filled(window.size, List<T>())
-  for edit result in results { result.reserve_exact(rows.to - rows.from) }
-  for row in rows.from..rows.to {
-    sources = window.map(offset => source_in(picture, row, offset, edge))
-    for index, line in take filter_line(steps, sources, edge, places, ranks, edit table) {
-      results[index].push(line)
-    }
+  // Narrow rows share the table, since a step costs more to start than to take on a few columns.
+  band_height = max(strip_width / max(places.size(), 1), 1)
+  var filtered = with_room<List<T>>(ranks.size, rows.size())
+  var table = List.filled(window.size, List<T>()), from = rows.from
+  while from < rows.to {
+    band = Span { from, to: min(from + band_height, rows.to) }
+    var bands = filter_band(steps, picture, band, places, window, edge, ranks, edit table)
+    for index in 0..ranks.size { filtered[index].append(bands[index].take()) }
+    from = band.to
   }
 
-  results
+  filtered
 }
 
-fn source_in<T: Plain>(picture: [List<T>], row: Size, offset: Offset, edge: Edge<T>) -> Source<T> {
-  require row < picture.size
-
-  index = edges.index_read(row, offset.down, picture.size, edge)
-    else return Source { line: [], offset: offset.right }
-  Source { line: picture[index], offset: offset.right }
-}
-
-// Returns, for each rank, the items that the steps leave there at these places.
-fn filter_line<T: Ordered + Plain>(
+// Does that for just these places in just this band of rows.
+fn filter_band<T: Ordered + Plain>(
   steps: [Step],
-  sources: [Source<T>],
-  edge: Edge<T>,
+  picture: [List<T>],
+  band: Span,
   places: Span,
+  window: [Offset],
+  edge: Edge<T>,
   ranks: [Int],
   edit table: [List<T>],
-) -> List<List<T>> {
-  var results = List.filled(ranks.size, List<T>())
-  for edit result in results { result.reserve_exact(places.to - places.from) }
-
+) -> List<List<List<T>>> {
+  var filtered = List.filled_by(ranks.size, _ => with_room<T>(band.size(), places.size()))
   var from = places.from
   while from < places.to {
-    to = min(from + strip_width, places.to)
-    for position, source in sources {
-      table[position].clear()
-      edges.append_shifted(source.line, source.offset, from, to, edge, edit table[position])
+    strip = Span { from, to: min(from + strip_width, places.to) }
+    for position, offset in window {
+      copy_tile(picture, band, strip, offset, edge, edit table[position])
     }
 
-    columns.apply(steps, edit table, to - from)
-    for index, rank in ranks { results[index].extend(table[rank]) }
-    from = to
+    columns.apply(steps, edit table, band.size() * strip.size())
+    for index, rank in ranks { append_tile(table[rank], strip.size(), edit filtered[index]) }
+    from = strip.to
   }
 
-  results
+  filtered
+}
+
+// A tile is a strip of places in each of a band's rows, which lie end to end in a row of the table.
+// This replaces one with the items that are at this offset from its places.
+fn copy_tile<T: Plain>(
+  picture: [List<T>],
+  band: Span,
+  strip: Span,
+  offset: Offset,
+  edge: Edge<T>,
+  edit tile: List<T>,
+) {
+  tile.clear()
+  for row in band.from..band.to {
+    line: [T] = if edges.index_read(row, offset.down, picture.size, edge) is some(index) {
+      picture[index]
+    } else {
+      []
+    }
+
+    edges.append_shifted(line, offset.right, strip.from, strip.to, edge, edit tile)
+  }
+}
+
+// Appends each row of a tile to one of these rows.
+fn append_tile<T: Plain>(tile: [T], width: Size, edit rows: [List<T>]) {
+  for row in 0..rows.size { rows[row].extend(tile[row * width..(row + 1) * width]) }
+}
+
+// Returns this many empty lists. Each has room for exactly this many items, so it never has to
+// grow.
+fn with_room<T: Owned>(count: Size, size: Size) -> List<List<T>> {
+  List.filled_by(count, _ => {
+    var list = List<T>()
+    list.reserve_exact(size)
+    list
+  })
 }
