@@ -13,6 +13,8 @@ pub fn Span.size(self) -> Size { @to - @from }
 
 // Returns the places of a line that a result keeps, given a window's offsets along it.
 pub fn kept_places<T: Plain>(offsets: [Int], size: Size, edge: Edge<T>) -> Span {
+  claim result.to <= size
+
   if edge is not :inside { return Span { from: 0, to: size } }
 
   var from = 0, to = size
@@ -28,6 +30,7 @@ pub fn kept_places<T: Plain>(offsets: [Int], size: Size, edge: Edge<T>) -> Span 
 // Returns the index that's read for this offset from a place, or none if the fill is.
 pub fn index_read<T: Plain>(place: Size, offset: Int, size: Size, edge: Edge<T>) -> Int? {
   require place < size
+  claim if result is some(index) { 0 <= index < size } else { edge is :fill(_) }
 
   if -place <= offset < size - place { return place + offset }
   match edge {
@@ -52,6 +55,7 @@ pub fn append_shifted<T: Plain>(
   edit out: List<T>,
 ) {
   require from <= to, line.size > 0 or edge is :fill(_)
+  claim out.size == old out.size + to - from
 
   if -from <= offset <= line.size - to {
     out.extend(line[from + offset..to + offset])
@@ -78,6 +82,7 @@ fn append_padded<T: Plain>(
   edit out: List<T>,
 ) {
   require from <= to
+  claim out.size == old out.size + to - from
 
   if offset <= -to {
     out.grow_by(to - from, before)
@@ -95,6 +100,7 @@ fn append_padded<T: Plain>(
 // costs little more than a near one.
 fn append_mirrored<T: Plain>(line: [T], offset: Int, from: Size, to: Size, edit out: List<T>) {
   require from <= to, line.size > 0
+  claim out.size == old out.size + to - from
 
   period = mirror_period(line.size)
   var place = from

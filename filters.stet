@@ -48,6 +48,10 @@ NotASort is Shown {
 
 fn Schedule.require_filter(self, offsets: Size, ranks: [Int])
     fails WrongWindow | NotAnOutput | NotASort {
+  claim if succeeds {
+    offsets == @length() and ranks.all(rank => 0 <= rank < offsets)
+  }
+
   if offsets != @length() { fail WrongWindow { positions: @length(), offsets } }
   @require_outputs(ranks)
   if @job is :merge(_, _) { fail NotASort {} }
@@ -75,6 +79,8 @@ pub fn Schedule.filter_signal_ranks<T: Ordered + Plain>(
   edge: Edge<T>,
   ranks: [Int],
 ) -> List<List<T>> fails WrongWindow | NotAnOutput | NotASort {
+  claim if succeeds { result.size == ranks.size }
+
   @require_filter(window.size, ranks)
   sliding.filter_signal(@steps, signal, window, edge, ranks)
 }
@@ -99,6 +105,8 @@ pub fn Schedule.filter_picture_ranks<T: Ordered + Plain>(
   edge: Edge<T>,
   ranks: [Int],
 ) -> List<List<List<T>>> fails WrongWindow | NotAnOutput | NotASort | UnevenRow {
+  claim if succeeds { result.size == ranks.size }
+
   @require_filter(window.size, ranks)
   width = if picture.is_empty() { 0 } else { picture[0].size }
   if picture.find_where(row => row.size != width) is some(index) { fail UnevenRow { index } }

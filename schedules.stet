@@ -212,10 +212,19 @@ pub fn Schedule.trimmed(self, wanted: [Int]) -> Schedule fails NotAnOutput {
 }
 
 fn Schedule.require_outputs(self, wanted: [Int]) fails NotAnOutput {
-  is_output = marks(@outputs, @length())
+  claim succeeds == every position in wanted { @outputs.has(position) }
+  claim if succeeds { wanted.all(position => 0 <= position < @length()) }
+
   for position in wanted {
-    if is_output.get(position) != true { fail NotAnOutput { position } }
+    // The range is tested too, since a claim can't prove a guard for an importer's type of item.
+    if not (0 <= position < @length() and @has_output(position)) { fail NotAnOutput { position } }
   }
+}
+
+fn Schedule.has_output(self, position: Int) -> Bool {
+  claim result == @outputs.has(position)
+
+  @outputs.get(@outputs.partition_point(output => output < position)) == position
 }
 
 // Returns whether each position below the length is one of these.

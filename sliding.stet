@@ -19,6 +19,12 @@ pub fn filter_signal<T: Ordered + Plain>(
   edge: Edge<T>,
   ranks: [Int],
 ) -> List<List<T>> {
+  require steps.all(
+    step => step.low < window.size and step.high < window.size and step.low != step.high
+  )
+  require ranks.all(rank => 0 <= rank < window.size)
+  claim result.size == ranks.size
+
   places = kept_places(window, signal.size, edge)
   var filtered = with_room<T>(ranks.size, places.size())
   var table = List.filled(window.size, List<T>()), from = places.from
@@ -46,6 +52,13 @@ pub fn filter_picture<T: Ordered + Plain>(
   edge: Edge<T>,
   ranks: [Int],
 ) -> List<List<List<T>>> {
+  require steps.all(
+    step => step.low < window.size and step.high < window.size and step.low != step.high
+  )
+  require ranks.all(rank => 0 <= rank < window.size)
+  require picture.all(row => row.size == width)
+  claim result.size == ranks.size
+
   rows = kept_places(window.map(offset => offset.down), picture.size, edge)
   places = kept_places(window.map(offset => offset.right), width, edge)
   if edge is :inside and places.size() == 0 { return with_room<List<T>>(ranks.size, 0) }
@@ -75,11 +88,25 @@ fn filter_band<T: Ordered + Plain>(
   ranks: [Int],
   edit table: [List<T>],
 ) -> List<List<List<T>>> {
+  require steps.all(
+    step => step.low < window.size and step.high < window.size and step.low != step.high
+  )
+  require ranks.all(rank => 0 <= rank < window.size)
+  require band.to <= picture.size,
+    band.size() <= strip_width,
+    picture.all(row => places.to <= row.size)
+  require table.size == window.size
+  claim result.size == ranks.size
+
   var filtered = List.filled_by(ranks.size, _ => with_room<T>(band.size(), places.size()))
   var from = places.from
   while from < places.to {
+    invariant filtered.all(rows => rows.size == band.size())
+
     strip = Span { from, to: min(from + strip_width, places.to) }
     for position, offset in window {
+      invariant table[..position].all(tile => tile.size == band.size() * strip.size())
+
       copy_tile(picture, band, strip, offset, edge, edit table[position])
     }
 
@@ -101,6 +128,9 @@ fn copy_tile<T: Plain>(
   edge: Edge<T>,
   edit tile: List<T>,
 ) {
+  require band.to <= picture.size, strip.from < strip.to, picture.all(row => strip.to <= row.size)
+  claim tile.size == band.size() * strip.size()
+
   tile.clear()
   for row in band.from..band.to {
     line: [T] = if edges.index_read(row, offset.down, picture.size, edge) is some(index) {
@@ -115,12 +145,16 @@ fn copy_tile<T: Plain>(
 
 // Appends each row of a tile to one of these rows.
 fn append_tile<T: Plain>(tile: [T], width: Size, edit rows: [List<T>]) {
+  require tile.size == rows.size * width
+
   for row in 0..rows.size { rows[row].extend(tile[row * width..(row + 1) * width]) }
 }
 
 // Returns this many empty lists. Each has room for exactly this many items, so it never has to
 // grow.
 fn with_room<T: Owned>(count: Size, size: Size) -> List<List<T>> {
+  claim result.size == count
+
   List.filled_by(count, _ => {
     var list = List<T>()
     list.reserve_exact(size)
