@@ -1,5 +1,7 @@
 // What a window finds where it reaches outside a line, which is a signal or one row of a picture.
 
+part proofs/edges
+
 pub type Edge<T: Plain> =
   | nearest  // The nearest item stands in.
   | mirror   // The line is reflected without repeating its end, so a, b, c goes on b, a, b, c.
@@ -14,11 +16,18 @@ pub fn Span.size(self) -> Size { @to - @from }
 // Returns the places of a line that a result keeps, given a window's offsets along it.
 pub fn kept_places<T: Plain>(offsets: [Int], size: Size, edge: Edge<T>) -> Span {
   claim result.to <= size
+  claim every place in 0..size {
+    (result.from <= place < result.to) == is_kept(place, offsets, size, edge)
+  }
 
   if edge is not :inside { return Span { from: 0, to: size } }
 
   var from = 0, to = size
-  for offset in offsets {
+  for done, offset in offsets {
+    invariant every place in 0..size {
+      (from <= place < to) == is_kept(place, offsets[..done], size, edge)
+    }
+
     if not (-size < offset < size) { return Span { from: 0, to: 0 } }
     from = max(from, -offset)
     to = min(to, size - offset)
@@ -31,6 +40,8 @@ pub fn kept_places<T: Plain>(offsets: [Int], size: Size, edge: Edge<T>) -> Span 
 pub fn index_read<T: Plain>(place: Size, offset: Int, size: Size, edge: Edge<T>) -> Int? {
   require place < size
   claim if result is some(index) { 0 <= index < size } else { edge is :fill(_) }
+  claim (result is none) == is_filled(place + offset, size, edge)
+  claim if result is some(index) { index == index_for(place + offset, size, edge) }
 
   if -place <= offset < size - place { return place + offset }
   match edge {
@@ -38,6 +49,7 @@ pub fn index_read<T: Plain>(place: Size, offset: Int, size: Size, edge: Edge<T>)
     :mirror => {
       period = mirror_period(size)
       phase = mirror_phase(place, offset, period)
+      proof reflected_run(place + offset, phase, size)
       if phase < size { phase } else { period - phase }
     }
     :fill(_) => none
@@ -56,6 +68,10 @@ pub fn append_shifted<T: Plain>(
 ) {
   require from <= to, line.size > 0 or edge is :fill(_)
   claim out.size == old out.size + to - from
+  claim identical(out[..old out.size], old out)
+  claim every i in old out.size..out.size {
+    identical(out[i], item_at(line, from + offset + i - old out.size, edge))
+  }
 
   if -from <= offset <= line.size - to {
     out.extend(line[from + offset..to + offset])
@@ -101,11 +117,22 @@ fn append_padded<T: Plain>(
 fn append_mirrored<T: Plain>(line: [T], offset: Int, from: Size, to: Size, edit out: List<T>) {
   require from <= to, line.size > 0
   claim out.size == old out.size + to - from
+  claim identical(out[..old out.size], old out)
+  claim every i in old out.size..out.size {
+    identical(out[i], line[reflected(from + offset + i - old out.size, line.size)])
+  }
 
   period = mirror_period(line.size)
   var place = from
   while place < to {
+    invariant from <= place <= to and out.size == old out.size + place - from
+    invariant identical(out[..old out.size], old out)
+    invariant every i in old out.size..out.size {
+      identical(out[i], line[reflected(from + offset + i - old out.size, line.size)])
+    }
+
     phase = mirror_phase(place, offset, period)
+    proof reflected_run(place + offset, phase, line.size)
     if phase < line.size {
       count = min(line.size - phase, to - place)
       out.extend(line[phase..phase + count])
@@ -127,6 +154,53 @@ fn mirror_period(size: Size) -> Int { max(2 * size - 2, 1) }
 // How far into a period the offset from this place is. Their plain sum could overflow.
 fn mirror_phase(place: Size, offset: Int, period: Int) -> Int {
   require 0 < period <= 1 << 57
+  claim result == (place + offset).floor_mod(period)
 
   (place + offset.floor_mod(period)) % period
+}
+
+// The claims above are written in terms of these definitions, which are never compiled.
+
+// Whether a result has an item for this place, given a window's offsets along the line.
+pub spec fn is_kept<T: Plain>(place: Int, offsets: [Int], size: Int, edge: Edge<T>) -> Bool {
+  edge is not :inside or every offset in offsets { 0 <= place + offset < size }
+}
+
+// The item that a window finds at this index, which may be outside the line.
+pub spec fn item_at<T: Plain>(line: [T], at: Int, edge: Edge<T>) -> T {
+  require line.size > 0 or edge is :fill(_)
+
+  if edge is :fill(item) and is_filled(at, line.size, edge) {
+    item
+  } else {
+    line[index_for(at, line.size, edge)]
+  }
+}
+
+pub spec fn is_filled<T: Plain>(at: Int, size: Int, edge: Edge<T>) -> Bool {
+  edge is :fill(_) and not (0 <= at < size)
+}
+
+// The index that stands in for this one, unless a fill does.
+pub spec fn index_for<T: Plain>(at: Int, size: Int, edge: Edge<T>) -> Int {
+  claim if size > 0 { 0 <= result < size }
+  claim if 0 <= at < size { result == at }
+
+  if edge is :mirror { reflected(at, size) } else { max(0, min(at, size - 1)) }
+}
+
+// Reflects an index in the first item or the last, as often as it takes to land inside.
+spec fn reflected(at: Int, size: Int) -> Int {
+  decreases if at < 0 { 1 - 2 * at } else { 2 * at }
+  claim if size > 0 { 0 <= result < size }
+
+  if size <= 1 {
+    0
+  } else if at < 0 {
+    reflected(-at, size)
+  } else if at >= size {
+    reflected(2 * (size - 1) - at, size)
+  } else {
+    at
+  }
 }
