@@ -166,6 +166,13 @@ pub spec fn is_kept<T: Plain>(place: Int, offsets: [Int], size: Int, edge: Edge<
   edge is not :inside or every offset in offsets { 0 <= place + offset < size }
 }
 
+// The places that a result has an item for, in order.
+pub spec fn kept<T: Plain>(offsets: [Int], size: Int, edge: Edge<T>) -> [Int] {
+  claim every place in result { 0 <= place < size }
+
+  range_list(0, size).filter(place => is_kept(place, offsets, size, edge))
+}
+
 // The item that a window finds at this index, which may be outside the line.
 pub spec fn item_at<T: Plain>(line: [T], at: Int, edge: Edge<T>) -> T {
   require line.size > 0 or edge is :fill(_)

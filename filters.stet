@@ -10,7 +10,11 @@ pub type Offset = sliding.Offset
 
 // Returns the window of this many items around a place. An even run has its extra item before the
 // place, so a run of four is -2, -1, 0, 1.
-pub fn centered_run(length: Size) -> List<Int> { List.filled_by(length, i => i - length / 2) }
+pub fn centered_run(length: Size) -> List<Int> {
+  claim result == range_list(-(length / 2), (length + 1) / 2)
+
+  List.filled_by(length, i => i - length / 2)
+}
 
 // Returns the window of a rectangle around a place, row by row from the top left. Each side is
 // centered as a run is.
@@ -48,6 +52,7 @@ NotASort is Shown {
 
 fn Schedule.require_filter(self, offsets: Size, ranks: [Int])
     fails WrongWindow | NotAnOutput | NotASort {
+  claim succeeds == @can_filter(offsets, ranks)
   claim if succeeds {
     offsets == @length() and ranks.all(rank => 0 <= rank < offsets)
   }
@@ -67,6 +72,11 @@ pub fn Schedule.filter_signal<T: Ordered + Plain>(
   edge: Edge<T>,
   rank: Int,
 ) -> List<T> fails WrongWindow | NotAnOutput | NotASort {
+  claim succeeds == @can_filter(window.size, [rank])
+  claim if succeeds {
+    is_filtered_signal(result, @steps, signal, window, edge, rank)
+  }
+
   var results = @filter_signal_ranks(signal, window, edge, [rank])
   results.remove(0)
 }
@@ -79,7 +89,13 @@ pub fn Schedule.filter_signal_ranks<T: Ordered + Plain>(
   edge: Edge<T>,
   ranks: [Int],
 ) -> List<List<T>> fails WrongWindow | NotAnOutput | NotASort {
+  claim succeeds == @can_filter(window.size, ranks)
   claim if succeeds { result.size == ranks.size }
+  claim if succeeds {
+    every index, rank in ranks {
+      is_filtered_signal(result[index], @steps, signal, window, edge, rank)
+    }
+  }
 
   @require_filter(window.size, ranks)
   sliding.filter_signal(@steps, signal, window, edge, ranks)
@@ -111,4 +127,9 @@ pub fn Schedule.filter_picture_ranks<T: Ordered + Plain>(
   width = if picture.is_empty() { 0 } else { picture[0].size }
   if picture.find_where(row => row.size != width) is some(index) { fail UnevenRow { index } }
   sliding.filter_picture(@steps, picture, width, window, edge, ranks)
+}
+
+// Whether a filter accepts this schedule, with a window of this many offsets and these ranks.
+pub spec fn Schedule.can_filter(self, offsets: Int, ranks: [Int]) -> Bool {
+  @job is :sort(length) and offsets == length and every rank in ranks { @outputs.has(rank) }
 }

@@ -4,8 +4,10 @@
 must not panic
 
 import ./columns { column, has_width, width_of }
+import ./edges { kept }
 import ./orders { has_rank_by }
-import ./schedules
+import ./schedules { Edge }
+import ./sliding { window_at }
 import ./steps { has_rank, is_less, outcome }
 
 pub fn select(given: [Int], rank: Int) -> Int {
@@ -184,6 +186,49 @@ fn select_in_column<T: Ordered + Plain>(given: [List<T>], rank: Int, index: Size
   prove schedule.outputs.has(rank)
 
   rows[rank][index]
+}
+
+// This is only here to have the next function proved for each of these types.
+pub fn filter_signals(
+  ints: ([Int], Edge<Int>),
+  bytes: ([u8], Edge<u8>),
+  f32s: ([F32], Edge<F32>),
+  f64s: ([F64], Edge<F64>),
+  window: [Int],
+  rank: Int,
+) {
+  _ = filter_signal(ints.0, window, ints.1, rank)
+  _ = filter_signal(bytes.0, window, bytes.1, rank)
+  _ = filter_signal(f32s.0, window, f32s.1, rank)
+  _ = filter_signal(f64s.0, window, f64s.1, rank)
+}
+
+// With a selection, each place that's kept gets the item of this rank in its window.
+fn filter_signal<T: Ordered + Plain>(
+  signal: [T],
+  window: [Int],
+  edge: Edge<T>,
+  rank: Int,
+) -> List<T> {
+  spec places = kept(window, signal.size, edge)
+  claim succeeds == (0 <= rank < window.size)
+  claim if succeeds and edge is not :inside { result.size == signal.size }
+  claim if succeeds {
+    result.size == places.size and every i, place in places {
+      has_rank_by(window_at(signal, place, window, edge), result[i], rank, is_less)
+    }
+  }
+
+  schedule = schedules.selecting(window.size, [rank])
+  prove schedule.outputs.has(rank)
+  prove every place in places {
+    items = window_at(signal, place, window, edge)
+    has_rank_by(items, outcome(schedule.steps, items)[rank], rank, is_less)
+  } by {
+    schedules.outcome_is_right(schedule, window_at(signal, place, window, edge))
+  }
+
+  schedule.filter_signal(signal, window, edge, rank)
 }
 
 // An item that owns memory, and that has no order of its own.

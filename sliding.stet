@@ -1,9 +1,11 @@
 // Slides steps over a signal or a picture. The windows of some of its places are copied into a
 // table, a column for each, and the steps are taken on all of those columns at once.
 
-import ./columns
-import ./edges { Edge, Span, kept_places }
-import ./steps { Step }
+part proofs/sliding
+
+import ./columns { column }
+import ./edges { Edge, Span, item_at, kept_places }
+import ./steps { Step, outcome }
 
 // The table has at most this many columns, however large the input is.
 pub const strip_width = 2048
@@ -24,19 +26,55 @@ pub fn filter_signal<T: Ordered + Plain>(
   )
   require ranks.all(rank => 0 <= rank < window.size)
   claim result.size == ranks.size
+  claim every index, rank in ranks {
+    is_filtered_signal(result[index], steps, signal, window, edge, rank)
+  }
 
   places = kept_places(window, signal.size, edge)
+  proof filter_is_range(
+    signal.size,
+    places.from,
+    places.to,
+    place => edges.is_kept(place, window, signal.size, edge),
+  )
   var filtered = with_room<T>(ranks.size, places.size())
   var table = List.filled(window.size, List<T>()), from = places.from
   while from < places.to {
+    invariant places.from <= from <= places.to
+    invariant every index, rank in ranks {
+      is_filtered_run(filtered[index], places.from, from, steps, signal, window, edge, rank)
+    }
+
     strip = Span { from, to: min(from + strip_width, places.to) }
     for position, offset in window {
+      invariant every done in 0..position {
+        is_shifted(table[done], signal, window[done], strip, edge)
+      }
+
       table[position].clear()
       edges.append_shifted(signal, offset, strip.from, strip.to, edge, edit table[position])
     }
 
+    spec windows = table
     columns.apply(steps, edit table, strip.size())
-    for index, rank in ranks { filtered[index].extend(table[rank]) }
+    proof strip_is_filtered(table, windows, strip, steps, signal, window, edge)
+    for index, rank in ranks {
+      invariant every other in 0..ranks.size {
+        is_filtered_run(
+          filtered[other],
+          places.from,
+          if other < index { strip.to } else { from },
+          steps,
+          signal,
+          window,
+          edge,
+          ranks[other],
+        )
+      }
+
+      filtered[index].extend(table[rank])
+    }
+
     from = strip.to
   }
 
@@ -160,4 +198,30 @@ fn with_room<T: Owned>(count: Size, size: Size) -> List<List<T>> {
     list.reserve_exact(size)
     list
   })
+}
+
+// The claims above are written in terms of these definitions, which are never compiled.
+
+// The items of the window around this place in a signal.
+pub spec fn window_at<T: Plain>(signal: [T], place: Int, window: [Int], edge: Edge<T>) -> [T] {
+  require signal.size > 0
+  claim result.size == window.size
+
+  window.map(offset => item_at(signal, place + offset, edge))
+}
+
+// Whether this has an item for each place that's kept, and it's exactly the one that the steps
+// leave at this rank of the place's window.
+pub spec fn is_filtered_signal<T: Ordered + Plain>(
+  filtered: [T],
+  steps: [Step],
+  signal: [T],
+  window: [Int],
+  edge: Edge<T>,
+  rank: Int,
+) -> Bool {
+  places = edges.kept(window, signal.size, edge)
+  0 <= rank < window.size and filtered.size == places.size and every i, place in places {
+    identical(filtered[i], outcome(steps, window_at(signal, place, window, edge))[rank])
+  }
 }
