@@ -109,6 +109,11 @@ pub fn Schedule.filter_picture<T: Ordered + Plain>(
   edge: Edge<T>,
   rank: Int,
 ) -> List<List<T>> fails WrongWindow | NotAnOutput | NotASort | UnevenRow {
+  claim succeeds == (@can_filter(window.size, [rank]) and has_width(picture, width_of(picture)))
+  claim if succeeds {
+    is_filtered_picture(result, @steps, picture, window, edge, rank)
+  }
+
   var results = @filter_picture_ranks(picture, window, edge, [rank])
   results.remove(0)
 }
@@ -121,7 +126,13 @@ pub fn Schedule.filter_picture_ranks<T: Ordered + Plain>(
   edge: Edge<T>,
   ranks: [Int],
 ) -> List<List<List<T>>> fails WrongWindow | NotAnOutput | NotASort | UnevenRow {
+  claim succeeds == (@can_filter(window.size, ranks) and has_width(picture, width_of(picture)))
   claim if succeeds { result.size == ranks.size }
+  claim if succeeds {
+    every index, rank in ranks {
+      is_filtered_picture(result[index], @steps, picture, window, edge, rank)
+    }
+  }
 
   @require_filter(window.size, ranks)
   width = if picture.is_empty() { 0 } else { picture[0].size }
