@@ -6,7 +6,7 @@ part of schedules
 // or `:inside`.
 pub type Edge<T: Plain> = edges.Edge<T>
 
-pub type Offset = sliding.Offset
+pub type Offset = windows.Offset
 
 // Returns the window of this many items around a place. An even run has its extra item before the
 // place, so a run of four is -2, -1, 0, 1.
@@ -98,7 +98,7 @@ pub fn Schedule.filter_signal_ranks<T: Ordered + Plain>(
   }
 
   @require_filter(window.size, ranks)
-  sliding.filter_signal(@steps, signal, window, edge, ranks)
+  sliding.SignalFilter { steps: @steps, signal, window, edge, ranks }.run()
 }
 
 // Does what `filter_signal` does, to a picture. That's a list of equally long rows.
@@ -137,7 +137,7 @@ pub fn Schedule.filter_picture_ranks<T: Ordered + Plain>(
   @require_filter(window.size, ranks)
   width = if picture.is_empty() { 0 } else { picture[0].size }
   if picture.find_where(row => row.size != width) is some(index) { fail UnevenRow { index } }
-  sliding.filter_picture(@steps, picture, width, window, edge, ranks)
+  sliding.PictureFilter { steps: @steps, picture, width, window, edge, ranks }.run()
 }
 
 // Whether a filter accepts this schedule, with a window of this many offsets and these ranks.

@@ -7,8 +7,8 @@ import ./columns { column, has_width, width_of }
 import ./edges { kept }
 import ./orders { has_rank_by }
 import ./schedules { Edge }
-import ./sliding { window_at }
 import ./steps { has_rank, is_less, outcome }
+import ./windows { window_at }
 
 pub fn select(given: [Int], rank: Int) -> Int {
   claim succeeds == (0 <= rank < given.size)

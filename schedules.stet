@@ -15,12 +15,13 @@ import ./edges
 import ./mirror
 import ./orders { has_rank_by, is_in_order_by }
 import ./rounds
-import ./sliding { is_filtered_picture, is_filtered_signal }
+import ./sliding
 import ./steps {
   all_fit, compare_and_select, compare_and_swap, has_rank, is_in_order, is_less, outcome,
   outcome_by,
 }
 import ./trim
+import ./windows { is_filtered_picture, is_filtered_signal }
 import ./zero_one
 
 pub type Step = steps.Step

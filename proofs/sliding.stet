@@ -10,65 +10,57 @@ proof fn filter_is_range(size: Int, from: Int, to: Int, is_wanted: fn(Int) -> Bo
   }
 }
 
+proof fn kept_is_span<T: Plain>(offsets: [Int], size: Int, edge: Edge<T>, places: Span) {
+  require places.to <= size
+  require every place in 0..size {
+    (places.from <= place < places.to) == edges.is_kept(place, offsets, size, edge)
+  }
+
+  claim edges.kept(offsets, size, edge) == range_list(places.from, places.to)
+
+  filter_is_range(size, places.from, places.to, place => edges.is_kept(place, offsets, size, edge))
+}
+
 // Whether these are the items at this offset from each of a strip's places.
-spec fn is_shifted<T: Plain>(
-  items: [T],
-  signal: [T],
-  offset: Int,
-  strip: Span,
-  edge: Edge<T>,
-) -> Bool {
-  signal.size > 0 and items.size == strip.to - strip.from and every i in 0..items.size {
-    identical(items[i], item_at(signal, strip.from + i + offset, edge))
+spec fn SignalFilter.is_shifted(self, items: [T], offset: Int, strip: Span) -> Bool {
+  @signal.size > 0 and items.size == strip.to - strip.from and every i in 0..items.size {
+    identical(items[i], item_at(@signal, strip.from + i + offset, @edge))
   }
 }
 
-// Whether these are a filtered signal's items for the places from..to.
-spec fn is_filtered_run<T: Ordered + Plain>(
-  items: [T],
-  from: Int,
-  to: Int,
-  steps: [Step],
-  signal: [T],
-  window: [Int],
-  edge: Edge<T>,
-  rank: Int,
-) -> Bool {
-  0 <= rank < window.size
+// Whether these are this rank's items for the places from..to.
+spec fn SignalFilter.is_right(self, items: [T], rank: Int, from: Int, to: Int) -> Bool {
+  0 <= rank < @window.size
     and 0 <= from
-    and to <= signal.size
+    and to <= @signal.size
     and items.size == to - from
     and every i in 0..items.size {
-      identical(items[i], outcome(steps, window_at(signal, from + i, window, edge))[rank])
+      identical(items[i], outcome(@steps, window_at(@signal, from + i, @window, @edge))[rank])
     }
 }
 
-proof fn strip_is_filtered<T: Ordered + Plain>(
+proof fn strip_is_right<T: Ordered + Plain>(
+  filter: SignalFilter<T>,
+  given: [List<T>],
   table: [List<T>],
-  windows: [List<T>],
   strip: Span,
-  steps: [Step],
-  signal: [T],
-  window: [Int],
-  edge: Edge<T>,
 ) {
   spec width = strip.to - strip.from
 
-  require windows.size == window.size, strip.to <= signal.size
-  require every position in 0..window.size {
-    is_shifted(windows[position], signal, window[position], strip, edge)
+  require given.size == filter.window.size, strip.to <= filter.signal.size
+  require every position, offset in filter.window {
+    filter.is_shifted(given[position], offset, strip)
   }
 
-  require columns.took_steps(steps, windows, table, width, 0, width)
+  require columns.took_steps(filter.steps, given, table, width, 0, width)
 
-  claim every rank in 0..window.size {
-    is_filtered_run(table[rank], strip.from, strip.to, steps, signal, window, edge, rank)
-  }
+  claim every rank in 0..given.size { filter.is_right(table[rank], rank, strip.from, strip.to) }
 
   prove every i in 0..width {
-    identical(column(table, i), outcome(steps, window_at(signal, strip.from + i, window, edge)))
-  } by {
-    prove identical(column(windows, i), window_at(signal, strip.from + i, window, edge))
+    identical(
+      column(given, i),
+      window_at(filter.signal, strip.from + i, filter.window, filter.edge),
+    )
   }
 }
 
@@ -126,57 +118,49 @@ proof fn kept_is_rectangle<T: Plain>(
   )
 }
 
-// Whether these are a filtered picture's items for the places from..to of the rows top..bottom.
-spec fn is_filtered_area<T: Ordered + Plain>(
+// Whether these are this rank's items for the places from..to of the rows top..bottom.
+spec fn PictureFilter.is_right(
+  self,
   rows: [List<T>],
+  rank: Int,
   top: Int,
   bottom: Int,
   from: Int,
   to: Int,
-  steps: [Step],
-  picture: [List<T>],
-  window: [Offset],
-  edge: Edge<T>,
-  rank: Int,
 ) -> Bool {
-  0 <= rank < window.size
+  0 <= rank < @window.size
     and rows.size == bottom - top
     and has_width(rows, to - from)
     and every i in 0..rows.size {
-      every j in 0..to - from {
-        has_items(picture)
-          and identical(
-            rows[i][j],
-            outcome(steps, window_in(picture, top + i, from + j, window, edge))[rank],
-          )
-      }
+      every j in 0..to - from { @is_right_at(rows[i][j], rank, top + i, from + j) }
     }
 }
 
-// Whether these are the items at this offset from a strip's places, in each of the rows
-// top..bottom.
-spec fn is_tile<T: Plain>(
+spec fn PictureFilter.is_right_at(self, item: T, rank: Int, row: Int, place: Int) -> Bool {
+  0 <= rank < @window.size
+    and has_items(@picture)
+    and identical(item, outcome(@steps, window_in(@picture, row, place, @window, @edge))[rank])
+}
+
+// Whether these are the items at this offset from a strip's places, in the rows top..bottom.
+spec fn PictureFilter.is_tile(
+  self,
   tile: [T],
-  picture: [List<T>],
+  offset: Offset,
   top: Int,
   bottom: Int,
   strip: Span,
-  offset: Offset,
-  edge: Edge<T>,
 ) -> Bool {
   width = strip.to - strip.from
   width > 0 and tile.size == (bottom - top) * width and every i in 0..tile.size {
-    has_items(picture)
-      and identical(
-        tile[i],
-        item_in(
-          picture,
-          top + i / width + offset.down,
-          strip.from + i % width + offset.right,
-          edge,
-        ),
-      )
+    @is_found_at(tile[i], offset, top + i / width, strip.from + i % width)
   }
+}
+
+// Whether this is the item at this offset from a place.
+spec fn PictureFilter.is_found_at(self, item: T, offset: Offset, row: Int, place: Int) -> Bool {
+  has_items(@picture)
+    and identical(item, item_in(@picture, row + offset.down, place + offset.right, @edge))
 }
 
 proof fn index_in_tile(row: Int, place: Int, width: Int) {
@@ -184,28 +168,24 @@ proof fn index_in_tile(row: Int, place: Int, width: Int) {
   claim (row * width + place) / width == row and (row * width + place) % width == place
 }
 
-proof fn tile_grows<T: Plain>(
+proof fn tile_grows<T: Ordered + Plain>(
+  filter: PictureFilter<T>,
   before: [T],
   after: [T],
-  picture: [List<T>],
+  offset: Offset,
   top: Int,
   row: Int,
   strip: Span,
-  offset: Offset,
-  edge: Edge<T>,
 ) {
   spec width = strip.to - strip.from
 
-  require is_tile(before, picture, top, row, strip, offset, edge), has_items(picture), top <= row
+  require filter.is_tile(before, offset, top, row, strip), top <= row
   require after.size == before.size + width, identical(after[..before.size], before)
   require every i in before.size..after.size {
-    identical(
-      after[i],
-      item_in(picture, row + offset.down, strip.from + offset.right + i - before.size, edge),
-    )
+    filter.is_found_at(after[i], offset, row, strip.from + i - before.size)
   }
 
-  claim is_tile(after, picture, top, row + 1, strip, offset, edge)
+  claim filter.is_tile(after, offset, top, row + 1, strip)
 
   prove every i in before.size..after.size {
     i / width == row - top and i % width == i - before.size
@@ -214,62 +194,53 @@ proof fn tile_grows<T: Plain>(
   }
 }
 
-proof fn tile_is_filtered<T: Ordered + Plain>(
+// A band's rows are still right when they've been given this rank's tile of the table.
+proof fn tile_is_right<T: Ordered + Plain>(
+  filter: PictureFilter<T>,
+  given: [List<T>],
+  table: [List<T>],
+  rank: Int,
   before: [List<T>],
   after: [List<T>],
-  table: [List<T>],
-  windows: [List<T>],
   band: Span,
-  first: Int,
+  places: Span,
   strip: Span,
-  steps: [Step],
-  picture: [List<T>],
-  window: [Offset],
-  edge: Edge<T>,
-  rank: Int,
 ) {
   spec width = strip.to - strip.from
   spec size = (band.to - band.from) * width
 
-  require first <= strip.from,
-    is_filtered_area(
-      before, band.from, band.to, first, strip.from, steps, picture, window, edge, rank,
-    )
-  require windows.size == window.size, columns.took_steps(steps, windows, table, size, 0, size)
-  require every position in 0..window.size {
-    is_tile(windows[position], picture, band.from, band.to, strip, window[position], edge)
+  require places.from <= strip.from,
+    filter.is_right(before, rank, band.from, band.to, places.from, strip.from)
+  require given.size == filter.window.size,
+    columns.took_steps(filter.steps, given, table, size, 0, size)
+  require every position, offset in filter.window {
+    filter.is_tile(given[position], offset, band.from, band.to, strip)
   }
 
-  require after.size == before.size,
-    every row in 0..after.size {
-      identical(after[row], before[row] + table[rank][row * width..(row + 1) * width])
-    }
+  require after.size == before.size
+  require every row in 0..after.size {
+    identical(after[row], before[row] + table[rank][row * width..(row + 1) * width])
+  }
 
-  claim is_filtered_area(
-    after, band.from, band.to, first, strip.to, steps, picture, window, edge, rank,
-  )
+  claim filter.is_right(after, rank, band.from, band.to, places.from, strip.to)
 
   prove every i in 0..after.size {
-    every j in 0..strip.to - first {
-      has_items(picture)
-        and identical(
-          after[i][j],
-          outcome(steps, window_in(picture, band.from + i, first + j, window, edge))[rank],
-        )
+    every j in 0..strip.to - places.from {
+      filter.is_right_at(after[i][j], rank, band.from + i, places.from + j)
     }
   } by {
-    if first + j >= strip.from {
-      place = first + j - strip.from
-      at = i * width + place
-      index_in_tile(i, place, width)
+    (row, place) = (band.from + i, places.from + j)
+    if place >= strip.from {
+      at = i * width + place - strip.from
+      index_in_tile(i, place - strip.from, width)
       prove 0 <= at < size
       prove identical(after[i][j], table[rank][at])
-      prove has_items(picture)
+      prove has_items(filter.picture)
       prove identical(
-        column(windows, at),
-        window_in(picture, band.from + i, first + j, window, edge),
+        column(given, at),
+        window_in(filter.picture, row, place, filter.window, filter.edge),
       )
-      prove identical(column(table, at), outcome(steps, column(windows, at)))
+      prove identical(column(table, at), outcome(filter.steps, column(given, at)))
     }
   }
 }
