@@ -19,11 +19,20 @@ pub fn centered_run(length: Size) -> List<Int> {
 // Returns the window of a rectangle around a place, row by row from the top left. Each side is
 // centered as a run is.
 pub fn centered_rectangle(height: Size, width: Size) -> List<Offset> {
+  claim result.size == height * width
+  claim every i, offset in result {
+    offset.down == i / width - height / 2 and offset.right == i % width - width / 2
+  }
+
   var window = List<Offset>()
   if width == 0 { return window }  // However many rows it has.
 
   for row in 0..height {
+    invariant window.size == row * width
+
     for column in 0..width {
+      invariant window.size == row * width + column
+
       window.push(Offset { down: row - height / 2, right: column - width / 2 })
     }
   }

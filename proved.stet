@@ -6,9 +6,9 @@ must not panic
 import ./columns { column, has_width, width_of }
 import ./edges { kept }
 import ./orders { has_rank_by }
-import ./schedules { Edge }
+import ./schedules { Edge, Offset }
 import ./steps { has_rank, is_less, outcome }
-import ./windows { window_at }
+import ./windows { kept_in_row, kept_rows, window_at, window_in }
 
 pub fn select(given: [Int], rank: Int) -> Int {
   claim succeeds == (0 <= rank < given.size)
@@ -229,6 +229,59 @@ fn filter_signal<T: Ordered + Plain>(
   }
 
   schedule.filter_signal(signal, window, edge, rank)
+}
+
+// This is only here to have the next function proved for each of these types.
+pub fn filter_pictures(
+  ints: ([List<Int>], Edge<Int>),
+  bytes: ([List<u8>], Edge<u8>),
+  f32s: ([List<F32>], Edge<F32>),
+  f64s: ([List<F64>], Edge<F64>),
+  window: [Offset],
+  rank: Int,
+) {
+  _ = filter_picture(ints.0, window, ints.1, rank)
+  _ = filter_picture(bytes.0, window, bytes.1, rank)
+  _ = filter_picture(f32s.0, window, f32s.1, rank)
+  _ = filter_picture(f64s.0, window, f64s.1, rank)
+}
+
+// The same holds for a picture.
+fn filter_picture<T: Ordered + Plain>(
+  picture: [List<T>],
+  window: [Offset],
+  edge: Edge<T>,
+  rank: Int,
+) -> List<List<T>> {
+  spec width = width_of(picture)
+  spec rows = kept_rows(picture.size, width, window, edge)
+  claim succeeds == (0 <= rank < window.size and has_width(picture, width))
+  claim if succeeds and edge is not :inside {
+    result.size == picture.size and has_width(result, width)
+  }
+
+  claim if succeeds {
+    result.size == rows.size and every i, row in rows {
+      places = kept_in_row(row, picture.size, width, window, edge)
+      result[i].size == places.size and every j, place in places {
+        has_rank_by(window_in(picture, row, place, window, edge), result[i][j], rank, is_less)
+      }
+    }
+  }
+
+  schedule = schedules.selecting(window.size, [rank])
+  prove schedule.outputs.has(rank)
+  filtered = schedule.filter_picture(picture, window, edge, rank)
+  prove every row in 0..picture.size {
+    every place in 0..width {
+      items = window_in(picture, row, place, window, edge)
+      has_rank_by(items, outcome(schedule.steps, items)[rank], rank, is_less)
+    }
+  } by {
+    schedules.outcome_is_right(schedule, window_in(picture, row, place, window, edge))
+  }
+
+  filtered
 }
 
 // An item that owns memory, and that has no order of its own.
