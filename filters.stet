@@ -106,6 +106,11 @@ pub fn Schedule.filter_signal_ranks<T: Ordered + Plain>(
     }
   }
 
+  // There's one pass over the places, a strip at a time, whatever the items and the ranks are.
+  spec places = edges.kept(window, signal.size, edge).size
+  claim before columns.apply(taken, _, wide) { taken == @steps and wide <= sliding.strip_width }
+  claim if succeeds { columns.order_pair.calls.size == @steps.size * places }
+
   @require_filter(window.size, ranks)
   sliding.SignalFilter { steps: @steps, signal, window, edge, ranks }.run()
 }
@@ -142,6 +147,11 @@ pub fn Schedule.filter_picture_ranks<T: Ordered + Plain>(
       is_filtered_picture(result[index], @steps, picture, window, edge, rank)
     }
   }
+
+  // There's one pass over the places, a strip at a time, whatever the items and the ranks are.
+  spec places = windows.kept_count(picture.size, width_of(picture), window, edge)
+  claim before columns.apply(taken, _, wide) { taken == @steps and wide <= sliding.strip_width }
+  claim if succeeds { columns.order_pair.calls.size == @steps.size * places }
 
   @require_filter(window.size, ranks)
   width = if picture.is_empty() { 0 } else { picture[0].size }

@@ -7,8 +7,8 @@ import ./columns { column, has_width }
 import ./edges { Edge, Span, item_at, kept_places }
 import ./steps { Step, outcome }
 import ./windows {
-  Offset, has_items, is_filtered_picture, is_filtered_signal, is_inside, item_in, kept_in_row,
-  kept_rows, window_at, window_in,
+  Offset, has_items, is_filtered_picture, is_filtered_signal, is_inside, item_in, kept_count,
+  kept_in_row, kept_rows, window_at, window_in,
 }
 
 // The table has at most this many columns, however large the input is.
@@ -33,6 +33,10 @@ pub fn SignalFilter.run(self) -> List<List<T>> {
     is_filtered_signal(result[index], @steps, @signal, @window, @edge, rank)
   }
 
+  claim if succeeds {
+    columns.order_pair.calls.size == @steps.size * edges.kept(@window, @signal.size, @edge).size
+  }
+
   places = kept_places(@window, @signal.size, @edge)
   proof kept_is_span(@window, @signal.size, @edge, places)
   var filtered = with_room<T>(@ranks.size, places.size())
@@ -40,6 +44,7 @@ pub fn SignalFilter.run(self) -> List<List<T>> {
   while from < places.to {
     invariant places.from <= from <= places.to
     invariant every index, rank in @ranks { @is_right(filtered[index], rank, places.from, from) }
+    invariant columns.order_pair.calls.size == @steps.size * (from - places.from)
 
     strip = Span { from, to: min(from + strip_width, places.to) }
     for position, offset in @window {
@@ -88,6 +93,10 @@ pub fn PictureFilter.run(self) -> List<List<List<T>>> {
     is_filtered_picture(result[index], @steps, @picture, @window, @edge, rank)
   }
 
+  claim if succeeds {
+    columns.order_pair.calls.size == @steps.size * kept_count(@picture.size, @width, @window, @edge)
+  }
+
   rows = kept_places(@window.map(offset => offset.down), @picture.size, @edge)
   places = kept_places(@window.map(offset => offset.right), @width, @edge)
   proof kept_is_rectangle(@picture.size, @width, @window, @edge, rows, places)
@@ -99,6 +108,7 @@ pub fn PictureFilter.run(self) -> List<List<List<T>>> {
   var table = List.filled(@window.size, List<T>()), from = rows.from
   while from < rows.to {
     invariant rows.from <= from <= rows.to
+    invariant columns.order_pair.calls.size == @steps.size * ((from - rows.from) * places.size())
     invariant every index, rank in @ranks {
       @is_right(filtered[index], rank, rows.from, from, places.from, places.to)
     }
@@ -131,15 +141,22 @@ fn PictureFilter.run_band(
 ) -> List<List<List<T>>> {
   require band.to <= @picture.size, band.size() <= strip_width, places.to <= @width
   require table.size == @window.size
+  proved require band.size() <= 1 or band.size() * places.size() <= strip_width
+  claim before columns.apply(taken, _, wide) { taken == @steps and wide <= strip_width }
   claim result.size == @ranks.size
   claim every index, rank in @ranks {
     @is_right(result[index], rank, band.from, band.to, places.from, places.to)
+  }
+
+  claim if succeeds {
+    columns.order_pair.calls.size == @steps.size * (band.size() * places.size())
   }
 
   var filtered = List.filled_by(@ranks.size, _ => with_room<T>(band.size(), places.size()))
   var from = places.from
   while from < places.to {
     invariant filtered.all(rows => rows.size == band.size())
+    invariant columns.order_pair.calls.size == @steps.size * (band.size() * (from - places.from))
     invariant places.from <= from <= places.to
     invariant every index, rank in @ranks {
       @is_right(filtered[index], rank, band.from, band.to, places.from, from)

@@ -92,6 +92,7 @@ proof fn kept_is_rectangle<T: Plain>(
 
   claim kept_rows(height, width, window, edge)
     == range_list(rows.from, if is_empty { rows.from } else { rows.to })
+  claim kept_count(height, width, window, edge) == (rows.to - rows.from) * (places.to - places.from)
 
   prove every row in 0..height {
     kept_in_row(row, height, width, window, edge)
