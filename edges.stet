@@ -101,14 +101,29 @@ fn append_padded<T: Plain>(
   claim out.size == old out.size + to - from
 
   if offset <= -to {
-    out.grow_by(to - from, before)
+    append_copies(before, to - from, edit out)
   } else if offset >= line.size - from {
-    out.grow_by(to - from, after)
+    append_copies(after, to - from, edit out)
   } else {
     (start, end) = (from + offset, to + offset)
-    out.grow_by(max(-start, 0), before)
+    append_copies(before, max(-start, 0), edit out)
     out.extend(line[max(start, 0)..min(end, line.size)])
-    out.grow_by(max(end - line.size, 0), after)
+    append_copies(after, max(end - line.size, 0), edit out)
+  }
+}
+
+// This is `grow_by`, except that it doesn't look at the item. That has a quicker way to add zeros.
+fn append_copies<T: Plain>(item: T, count: Size, edit out: List<T>) {
+  claim out.size == old out.size + count
+  claim identical(out[..old out.size], old out)
+  claim every i in old out.size..out.size { identical(out[i], item) }
+
+  copies = [item; 32]
+  var left = count
+  while left > 0 {
+    added = min(left, copies.size)
+    out.extend(copies[..added])
+    left -= added
   }
 }
 

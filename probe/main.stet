@@ -1,14 +1,15 @@
 // Finds medians of nine as bytes, Ints and floats, for test/same_instructions.py to measure. It
 // takes no branch of its own on the values.
 import io
-import ../schedules
+import ../schedules { Edge, Offset }
 
-// Cuts the signal into nine rows. Returns the median of each column by `apply_to_columns`, and then
-// again by `apply`.
+// Cuts the signal into nine rows. Returns the median of each column by `apply_to_columns`, again by
+// `apply`, and then by filters with each edge rule.
 fn medians<T: Ordered + Plain>(signal: [T]) -> List<T> {
   median = schedules.selecting(9, [4])
   width = signal.size / 9
-  var rows = List.filled_by(9, row => copy signal[row * width..(row + 1) * width])
+  picture = List.filled_by(9, row => copy signal[row * width..(row + 1) * width])
+  var rows = copy picture
   median.apply_to_columns(edit rows)
 
   var found = copy rows[4]
@@ -16,6 +17,14 @@ fn medians<T: Ordered + Plain>(signal: [T]) -> List<T> {
     var window = List.filled_by(9, row => signal[row * width + column])
     median.apply(edit window)
     found.push(window[4])
+  }
+
+  // The first row's windows are the columns. The other rows' windows reach past an edge.
+  below = List.filled_by(9, down => Offset { down, right: 0 })
+  later = List.filled_by(9, row => row * width)
+  for edge in [Edge<T>.nearest, :mirror, :fill(signal[0]), :inside] {
+    found.extend(median.filter_picture(picture, below, edge, 4)[0])
+    found.extend(median.filter_signal(signal, later, edge, 4)[..width])
   }
 
   found

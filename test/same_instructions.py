@@ -1,5 +1,5 @@
 #!/usr/bin/env python3
-"""Checks that the optimized `apply` and `apply_to_columns` do the same work whatever the values.
+"""Checks that the optimized `apply`, `apply_to_columns` and filters work alike on any values.
 
 The claims count calls of the functions that take a step, so they can't see a bare `<` or `==` that
 decides something elsewhere. That would change how many instructions run, which valgrind counts
@@ -41,9 +41,9 @@ def count_instructions(folder, name, signal):
     if run.returncode != 0:
         sys.exit(f"the probe failed on {name}:\n{run.stderr}")
 
-    # There are four types of item, and two ways to apply the schedule.
+    # There are four types of item. Each is applied in two ways, and filtered in eight.
     medians = bytes(statistics.median(signal[column::WIDTH]) for column in range(WIDTH))
-    if (folder / "medians").read_bytes() != medians * 8:
+    if (folder / "medians").read_bytes() != medians * 4 * (2 + 8):
         sys.exit(f"the medians are wrong on {name}")
 
     return int(re.search(r"Collected : (\d+)", run.stderr)[1])
