@@ -16,7 +16,11 @@ fn time<E>(work: fn() -> Size fails E) -> Text fails E {
 }
 
 // This leaves out the edges, as `:inside` does.
-fn by_hand<T: Ordered + Plain>(median: Schedule, picture: [List<T>], side: Size) -> List<List<T>> {
+pub fn by_hand<T: Ordered + Plain>(
+  median: Schedule,
+  picture: [List<T>],
+  side: Size,
+) -> List<List<T>> {
   width = picture[0].size - side + 1
   var table = List.filled(side * side, List.filled(width, picture[0][0]))
   List.filled_by(picture.size - side + 1, top => {
