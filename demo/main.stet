@@ -11,14 +11,6 @@ const bars = ["▁", "▂", "▃", "▄", "▅", "▆", "▇", "█"]
 
 fn chart(levels: [Int]) -> Text { levels.map(level => bars[level]).join("") }
 
-// Returns the median of each window of nine levels. Row k is the signal moved k places, so each
-// column is a window, and the schedule is applied to all of them at once.
-fn smoothed(levels: [Int], median: Schedule) -> List<Int> {
-  var rows = List.filled_by(9, k => copy levels[k..levels.size - 8 + k])
-  median.apply_to_columns(edit rows)
-  rows[4]
-}
-
 fn main() {
   median = schedules.selecting(9, [4])
   sort = schedules.sorting(9)
@@ -26,8 +18,9 @@ fn main() {
     "The median of nine takes {median.steps.size} of the sort's {sort.steps.size} steps:"
   )
   Console.print("{median}")
+  smoothed = median.filter_signal(signal, schedules.centered_run(9), :mirror, 4)
   Console.print("noisy     {chart(signal)}")
-  Console.print("smoothed      {chart(smoothed(signal, median))}")
+  Console.print("smoothed  {chart(smoothed)}")
 
   // Sorting four items needs one more step, which compares the middle two.
   steps = [(0, 1), (2, 3), (0, 2), (1, 3)].map(((low, high)) => Step { low, high })
