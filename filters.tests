@@ -61,6 +61,11 @@ test "a filter puts a NaN last, in both sizes of float" {
   expect "{medians(signal.map(F32), 3, :nearest)}" == "[1, 3, 3, 3, NaN, NaN, 6]"
 }
 
+test "a filter takes pairs, and puts one that contains a NaN last" {
+  signal = [(1, F64.nan()), (3, 1.0), (2, 0.5)]
+  expect "{medians(signal, 3, :fill((0, 0.0)))}" == "{[(3, 1.0), (3, 1.0), (2, 0.5)]}"
+}
+
 fn bits_in(lines: [List<F64>]) -> List<List<u64>> { lines.map(line => line.map(x => x.bits())) }
 
 test "a filter keeps the sign of a zero, in both sizes of float" {
@@ -96,6 +101,11 @@ test "a wrong window or a merge is refused even if no rank is wanted" {
   expect median_of(9)
     .filter_signal_ranks(signal_s, centered_run(10), :mirror, []) fails WrongWindow { .. }
   expect merging(4, 0).filter_signal_ranks(signal_s, centered_run(4), :mirror, []) fails NotASort {}
+}
+
+test "the window is blamed before a rank, and a rank before a merge" {
+  expect merging(2, 2).filter_signal(signal_s, centered_run(3), :mirror, 9) fails WrongWindow { .. }
+  expect merging(2, 2).filter_signal(signal_s, centered_run(4), :mirror, 9) fails NotAnOutput { .. }
 }
 
 test "a filter's failures say what was wrong" {
@@ -169,6 +179,7 @@ test "a wrong window, a wrong rank or a merge is refused for a picture too" {
   expect median_of(9).filter_picture(picture, square, :mirror, 4) fails WrongWindow { .. }
   expect median_of(4).filter_picture(picture, square, :mirror, 1) fails NotAnOutput { position: 1 }
   expect merging(2, 2).filter_picture(picture, square, :mirror, 1) fails NotASort {}
+  expect merging(2, 2).filter_picture([[1], [1, 2]], square, :mirror, 1) fails NotASort {}
 }
 
 // The plain version of a filter, which takes one window at a time through `apply`. A signal is a
