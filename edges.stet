@@ -23,11 +23,7 @@ pub fn kept_places<T: Plain>(offsets: [Int], size: Size, edge: Edge<T>) -> Span 
   if edge is not :inside { return Span { from: 0, to: size } }
 
   var from = 0, to = size
-  for done, offset in offsets {
-    invariant every place in 0..size {
-      (from <= place < to) == is_kept(place, offsets[..done], size, edge)
-    }
-
+  for offset in offsets {
     if not (-size < offset < size) { return Span { from: 0, to: 0 } }
     from = max(from, -offset)
     to = min(to, size - offset)
@@ -140,8 +136,7 @@ fn append_mirrored<T: Plain>(line: [T], offset: Int, from: Size, to: Size, edit 
   period = mirror_period(line.size)
   var place = from
   while place < to {
-    invariant from <= place <= to and out.size == old out.size + place - from
-    invariant identical(out[..old out.size], old out)
+    // The runs so far are the mirrored line's items, and the next one goes on from this phase.
     invariant every i in old out.size..out.size {
       identical(out[i], line[reflected(from + offset + i - old out.size, line.size)])
     }

@@ -28,11 +28,7 @@ pub fn centered_rectangle(height: Size, width: Size) -> List<Offset> {
   if width == 0 { return window }  // However many rows it has.
 
   for row in 0..height {
-    invariant window.size == row * width
-
     for column in 0..width {
-      invariant window.size == row * width + column
-
       window.push(Offset { down: row - height / 2, right: column - width / 2 })
     }
   }

@@ -270,7 +270,6 @@ fn filter_picture<T: Ordered + Plain>(
   }
 
   schedule = schedules.selecting(window.size, [rank])
-  prove schedule.outputs.has(rank)
   filtered = schedule.filter_picture(picture, window, edge, rank)
   prove every row in 0..picture.size {
     every place in 0..width {

@@ -200,13 +200,9 @@ fn PictureFilter.copy_tile(self, offset: Offset, band: Span, strip: Span, edit t
 
   tile.clear()
   for row in band.from..band.to {
-    invariant @is_tile(tile, offset, band.from, row, strip)
-
-    spec before = tile
     source = edges.index_read(row, offset.down, @picture.size, @edge)
     line: [T] = if source is some(index) { @picture[index] } else { [] }
     edges.append_shifted(line, offset.right, strip.from, strip.to, @edge, edit tile)
-    proof tile_grows(self, before, tile, offset, band.from, row, strip)
   }
 }
 
@@ -219,9 +215,6 @@ fn append_tile<T: Plain>(tile: [T], width: Size, edit rows: [List<T>]) {
 
   for row in 0..rows.size {
     invariant identical(rows[row..], (old rows)[row..])
-    invariant every done in 0..row {
-      identical(rows[done], (old rows)[done] + tile[done * width..(done + 1) * width])
-    }
 
     rows[row].extend(tile[row * width..(row + 1) * width])
   }

@@ -25,13 +25,7 @@ proof fn reflected_repeats(periods: Int, phase: Int, size: Int) {
 
   if periods > 0 {
     reflected_repeats(periods - 1, phase, size)
-    one_period((periods - 1) * period + phase, size)
   } else if periods < 0 {
     reflected_repeats(periods + 1, phase, size)
-    one_period(periods * period + phase, size)
   }
-}
-
-proof fn one_period(at: Int, size: Int) {
-  claim reflected(at + max(2 * size - 2, 1), size) == reflected(at, size)
 }

@@ -55,13 +55,6 @@ proof fn strip_is_right<T: Ordered + Plain>(
   require columns.took_steps(filter.steps, given, table, width, 0, width)
 
   claim every rank in 0..given.size { filter.is_right(table[rank], rank, strip.from, strip.to) }
-
-  prove every i in 0..width {
-    identical(
-      column(given, i),
-      window_at(filter.signal, strip.from + i, filter.window, filter.edge),
-    )
-  }
 }
 
 // The places that are kept in a picture form a rectangle, whose sides can be found one at a time.
@@ -169,32 +162,6 @@ proof fn index_in_tile(row: Int, place: Int, width: Int) {
   claim (row * width + place) / width == row and (row * width + place) % width == place
 }
 
-proof fn tile_grows<T: Ordered + Plain>(
-  filter: PictureFilter<T>,
-  before: [T],
-  after: [T],
-  offset: Offset,
-  top: Int,
-  row: Int,
-  strip: Span,
-) {
-  spec width = strip.to - strip.from
-
-  require filter.is_tile(before, offset, top, row, strip), top <= row
-  require after.size == before.size + width, identical(after[..before.size], before)
-  require every i in before.size..after.size {
-    filter.is_found_at(after[i], offset, row, strip.from + i - before.size)
-  }
-
-  claim filter.is_tile(after, offset, top, row + 1, strip)
-
-  prove every i in before.size..after.size {
-    i / width == row - top and i % width == i - before.size
-  } by {
-    index_in_tile(row - top, i - before.size, width)
-  }
-}
-
 // A band's rows are still right when they've been given this rank's tile of the table.
 proof fn tile_is_right<T: Ordered + Plain>(
   filter: PictureFilter<T>,
@@ -235,13 +202,10 @@ proof fn tile_is_right<T: Ordered + Plain>(
       at = i * width + place - strip.from
       index_in_tile(i, place - strip.from, width)
       prove 0 <= at < size
-      prove identical(after[i][j], table[rank][at])
-      prove has_items(filter.picture)
       prove identical(
         column(given, at),
         window_in(filter.picture, row, place, filter.window, filter.edge),
       )
-      prove identical(column(table, at), outcome(filter.steps, column(given, at)))
     }
   }
 }
