@@ -62,7 +62,7 @@ pub fn append_shifted<T: Plain>(
   edge: Edge<T>,
   edit out: List<T>,
 ) {
-  require from <= to, line.size > 0 or edge is :fill(_)
+  require from <= to, (line.size > 0 and to <= line.size) or edge is :fill(_)
   claim out.size == old out.size + to - from
   claim identical(out[..old out.size], old out)
   claim every i in old out.size..out.size {
@@ -126,7 +126,7 @@ fn append_copies<T: Plain>(item: T, count: Size, edit out: List<T>) {
 // A mirrored line runs forward and backward in turn. Each run is copied whole, so a far offset
 // costs little more than a near one.
 fn append_mirrored<T: Plain>(line: [T], offset: Int, from: Size, to: Size, edit out: List<T>) {
-  require from <= to, line.size > 0
+  require from <= to <= line.size, line.size > 0
   claim out.size == old out.size + to - from
   claim identical(out[..old out.size], old out)
   claim every i in old out.size..out.size {
@@ -134,28 +134,38 @@ fn append_mirrored<T: Plain>(line: [T], offset: Int, from: Size, to: Size, edit 
   }
 
   period = mirror_period(line.size)
-  var place = from
+  var place = from, phase = mirror_phase(from, offset, period)
   while place < to {
     // The runs so far are the mirrored line's items, and the next one goes on from this phase.
     invariant every i in old out.size..out.size {
       identical(out[i], line[reflected(from + offset + i - old out.size, line.size)])
     }
 
-    phase = mirror_phase(place, offset, period)
+    invariant phase == (place + offset).floor_mod(period)
+
     proof reflected_run(place + offset, phase, line.size)
-    if phase < line.size {
-      count = min(line.size - phase, to - place)
+    is_forward = phase < line.size
+    count = min(if is_forward { line.size - phase } else { period - phase }, to - place)
+    if is_forward {
       out.extend(line[phase..phase + count])
-      place += count
     } else {
-      first = period - phase
-      count = min(first, to - place)
-      run_start = out.size
-      out.extend(line[first + 1 - count..first + 1])
-      out[run_start..].reverse()
-      place += count
+      append_reversed(line[period - phase + 1 - count..period - phase + 1], edit out)
     }
+
+    place += count
+    phase = wrapped(phase + count, period)
   }
+}
+
+// This reads the items again, since `reverse` is slow on a few that have only just been written.
+inline fn append_reversed<T: Plain>(items: [T], edit out: List<T>) {
+  claim out.size == old out.size + items.size
+  claim identical(out, old out + items.reversed())
+
+  start = out.size
+  out.extend(items)
+  edit added = out[start..]
+  for i in 0..added.size { added[i] = items[items.size - 1 - i] }
 }
 
 // A mirrored line repeats itself after this many items.
@@ -163,10 +173,17 @@ fn mirror_period(size: Size) -> Int { max(2 * size - 2, 1) }
 
 // How far into a period the offset from this place is. Their plain sum could overflow.
 fn mirror_phase(place: Size, offset: Int, period: Int) -> Int {
-  require 0 < period <= 1 << 57
+  require 0 < period <= 1 << 57, place <= period
   claim result == (place + offset).floor_mod(period)
 
-  (place + offset.floor_mod(period)) % period
+  wrapped(place + offset.floor_mod(period), period)
+}
+
+// The remainder of a number that's less than two periods, without the cost of dividing.
+fn wrapped(at: Int, period: Int) -> Int {
+  require 0 <= at, 0 < period
+
+  if at < period { at } else { at - period }
 }
 
 // The claims above are written in terms of these definitions, which are never compiled.
