@@ -136,11 +136,12 @@ fn append_mirrored<T: Plain>(line: [T], offset: Int, from: Size, to: Size, edit 
   period = mirror_period(line.size)
   var place = from, phase = mirror_phase(from, offset, period)
   while place < to {
-    // The runs so far are the mirrored line's items, and the next one goes on from this phase.
+    // The runs so far are the mirrored line's items.
     invariant every i in old out.size..out.size {
       identical(out[i], line[reflected(from + offset + i - old out.size, line.size)])
     }
 
+    // The next run goes on from this far into a period.
     invariant phase == (place + offset).floor_mod(period)
 
     proof reflected_run(place + offset, phase, line.size)
