@@ -1,7 +1,7 @@
 # Notes
 
 ## Open questions about the spec
-None.
+- What should a check answer when a schedule is over the limit and gets every try right? The ticket doesn't say. A pass would break rule 7, since the schedule may be wrong on an input that wasn't drawn. So it fails with `TooLarge`, as it does with no tries. A failure of its own would say more, but would change what existing callers have to catch.
 
 ## Rules that must always hold
 1. A schedule that the package builds gives every output that I ask for the item that the standard sort would put there, or one that ties with it, even with NaNs among my items. For a merge, that's when my runs are in order. For `apply_with`, the order is mine.
@@ -9,10 +9,11 @@ None.
 3. Applying a schedule never loses or repeats one of my items, and that includes NaNs.
 4. No position appears twice in a round, and the rounds give the same result as the steps.
 5. Trimming leaves every output that I asked for unchanged.
-6. A schedule that fails its check comes with an input that it really gets wrong.
+6. A counterexample is an input that the job allows, and that the schedule really gets wrong at one of its outputs. A check that fails gives one, unless the schedule is too large to check in full.
 7. A schedule that passes its check gets no input wrong, even one with NaNs.
 8. Each item of a filter's result is exactly what applying the schedule to that place's window leaves at that rank, even for a wrong schedule, down to the sign of a zero.
 9. The places that a filter reads never depend on my values.
+10. The same schedule, limit and number of tries give the same answer on every run.
 
 ## Other rules
 - Items or a table of the wrong shape are refused, and left as they were.
@@ -25,7 +26,11 @@ None.
 - A merge doesn't look at whether its runs are in order, and doesn't refuse them. So `merging(2, 2)` turns `[3, 1, 2, 4]` into `[2, 1, 3, 4]`.
 - A merge is checked only on runs that are in order.
 - Trimming removes just the steps that no chain of later steps links to a wanted output. A linked step stays even if the output would be the same without it.
-- A "small" schedule is one whose check is no more work than a sort of 32 items, unless the caller changes the limit. A larger one is refused before any input is tried.
+- A "small" schedule is one whose check is no more work than a sort of 32 items, unless the caller changes the limit. A small one is checked in full, whatever the number of tries.
+- A larger one is tried on as many drawn inputs as the caller asks for, which is none by default or for a negative number. The tries don't count against the limit. The check fails with the first input that comes out wrong, or else with `TooLarge`.
+- For a sort or a selection, every count of ones is about equally likely to be drawn, and so is every placing of them. For a merge, every count of ones in each run is. An input may come up more than once.
+- The inputs that are drawn depend only on the job, and need no seed or permission. So more tries never change a counterexample that fewer found.
+- A million tries on a median of 49 take a few seconds at most, and memory doesn't grow with the tries.
 - A filter gives a result for each rank, in the order listed, with repeats. Its windows read only the input, which is left unchanged.
 - A window has an offset for each of the schedule's positions, in order. An offset may be any Int, and may be repeated.
 - A centered run of even length has its extra item before the place. A centered rectangle is listed row by row from the top left.
