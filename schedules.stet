@@ -8,6 +8,7 @@ must terminate
 
 part filters, proofs/schedules
 
+import random
 import ./batcher
 import ./bits { cut, is_right_at, is_zero_one, sorted_run_is_split, zero_one_principle, zeros }
 import ./columns { column, has_width, width_of }
@@ -398,6 +399,35 @@ fn Schedule.work_to_check(self) -> Int? {
   }
 
   inputs.checked_mul(@steps.size + @length())
+}
+
+// Any seed would do, but another would change the counterexamples that callers get.
+const draw_seed = 0
+
+// Returns the input of zeros and ones for the try at this index, which is the same on every run.
+//
+// It draws a count and then places the items. Tossing a coin for each item would almost never give
+// a long input a lone zero, and some mistakes show on nothing else.
+fn Job.drawn_input(self, index: Int) -> List<u8> {
+  claim is_zero_one(result) and @allows(result)
+
+  var rng = random.stream(draw_seed, index)
+  match self {
+    :sort(length) => {
+      var input = drawn_run(length, edit rng)
+      rng.shuffle(edit input)
+      input
+    }
+    :merge(first, second) => drawn_run(first, edit rng) + drawn_run(second, edit rng)
+  }
+}
+
+// Returns some zeros and then some ones. Every count of ones is equally likely, from none to all.
+fn drawn_run(length: Size, edit rng: random.Rng) -> List<u8> {
+  claim result.size == length and is_zero_one(result) and is_in_order(result, 0, length)
+
+  first_one = rng.between(0, length)
+  List.filled_by(length, i => u8(Int(i >= first_one)))
 }
 
 // The claims above are written in terms of these definitions, which are never compiled.
