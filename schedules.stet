@@ -347,7 +347,7 @@ Counterexample is Shown {
 
 fn digits(items: [u8]) -> Text { items.map(item => "{item}").join("") }
 
-// Checking the schedule would take more work than this.
+// Checking the schedule in full would take more work than this, and no try found a mistake.
 pub data TooLarge { max_work: Int }
 
 TooLarge is Shown {
@@ -363,22 +363,31 @@ pub const default_max_work = 1_000_000_000_000
 // schedule that gets all of those right gets any items right.
 //
 // The work is the number of inputs, times the number of steps and positions. It more than doubles
-// with each item of a sort, so a check that would take more than `max_work` isn't started.
-pub fn Schedule.check(self, max_work: Int = default_max_work) fails Counterexample | TooLarge {
+// with each item of a sort, so a check that would take more than `max_work` isn't started. Instead,
+// `tries` inputs are drawn, and the first that comes out wrong is the counterexample. If none does,
+// the schedule may still be wrong, so the check fails with `TooLarge`.
+pub fn Schedule.check(self, max_work: Int = default_max_work, tries: Int = 0)
+    fails Counterexample | TooLarge {
+  spec is_too_large = @job.input_count() * (@steps.size + @length()) > max_work
   claim if succeeds { @is_right() }
   claim if @is_right() { never fails Counterexample }
   claim if fails Counterexample(found) { found.refutes(self) }
-  claim (fails TooLarge) == (@job.input_count() * (@steps.size + @length()) > max_work)
+  claim (fails TooLarge)
+    == (is_too_large
+      and every index in 0..tries { zero_one.passes(@steps, @outputs, @job.drawn_input(index)) })
 
   // Work is only a fair measure of time if every job shares each pass over the steps among many
   // inputs. A pass has room for 64, and all but the smallest jobs use at least half of that.
-  claim zero_one.apply_to_lanes.calls.size <= max(@job.input_count() / 32, 32)
+  claim zero_one.apply_to_lanes.calls.size
+    <= if is_too_large { max(tries, 0).ceil_div(64) } else { max(@job.input_count() / 32, 32) }
 
-  if not (@work_to_check() is some(work) and work <= max_work) { fail TooLarge { max_work } }
-
-  found = match @job {
-    :sort(length) => zero_one.find_sorting_mistake(@steps, @outputs, length)
-    :merge(first, second) => zero_one.find_merging_mistake(@steps, @outputs, first, second)
+  found: zero_one.Mistake? = if @work_to_check() is some(work) and work <= max_work {
+    match @job {
+      :sort(length) => zero_one.find_sorting_mistake(@steps, @outputs, length)
+      :merge(first, second) => zero_one.find_merging_mistake(@steps, @outputs, first, second)
+    }
+  } else {
+    @find_drawn_mistake(tries) else fail TooLarge { max_work }
   }
 
   proof if found is none { bits_are_enough(self) }
@@ -399,6 +408,13 @@ fn Schedule.work_to_check(self) -> Int? {
   }
 
   inputs.checked_mul(@steps.size + @length())
+}
+
+fn Schedule.find_drawn_mistake(self, tries: Int) -> zero_one.Mistake? {
+  // A plain refusal costs nothing, however long the schedule is.
+  if tries <= 0 { return none }
+
+  zero_one.find_first_mistake(@steps, @outputs, @length(), tries, index => @job.drawn_input(index))
 }
 
 // Any seed would do, but another would change the counterexamples that callers get.

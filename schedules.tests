@@ -416,6 +416,83 @@ test "a merge's draws are two runs in order, and favor no counts of ones" {
   expect counts.all((_, count) => is_about(count, 1000))
 }
 
+fn expect_real(found: Counterexample, schedule: Schedule) {
+  expect found.input.all(item => item <= 1) and schedule.outputs.has(found.position)
+  expect found.output == applied(schedule, found.input)
+  expect found.output[found.position] != found.input.sorted()[found.position]
+  if schedule.job is :merge(first, _) {
+    expect found.input[..first].is_sorted() and found.input[first..].is_sorted()
+  }
+}
+
+// Returns the counterexample that the check has to fail with.
+fn refuted(schedule: Schedule, tries: Int, max_work: Int = default_max_work) -> Counterexample {
+  schedule.check(max_work, tries) catch Counterexample(found) {
+    expect_real(found, schedule)
+    return found
+  }
+
+  panic("the check passed")
+}
+
+test "tries expose a median of 49 that lacks its last step, and without them it's refused" {
+  steps = selecting(49, [24]).steps
+  damaged = Schedule.of(:sort(49), copy steps[..steps.size - 1]).trimmed([24])
+  expect refuted(damaged, 10_000).position == 24
+  expect damaged.check() fails TooLarge { max_work: default_max_work }
+  expect damaged.check(tries: each(0, -1, Int.min_value())) fails TooLarge {
+    max_work: default_max_work,
+  }
+}
+
+test "tries give the same counterexample each time, however many more there are" {
+  damaged = without_step(sorting(64), 0)
+  found = refuted(damaged, 10_000)
+  expect refuted(damaged, each(10_000, 10_001, Int.max_value())) == found
+}
+
+test "tries find a mistake that needs a lone zero" {
+  steps = List.filled_by(47, i => Step { low: 0, high: i + 1 })
+  found = refuted(Schedule.of(:sort(49), steps).trimmed([0]), 100_000)
+  expect found.input == List.filled(48, u8(1)) + [0] and found.position == 0
+}
+
+test "tries find a mistake that needs a lone one" {
+  steps = List.filled_by(98, i => Step { low: i + 1, high: 99 })
+  found = refuted(Schedule.of(:sort(100), steps).trimmed([99]), 1_000_000)
+  expect found.input == [u8(1)] + List.filled(99, u8(0)) and found.position == 99
+}
+
+test "tries expose a long merge that lacks its last round, with runs that are in order" {
+  grouped = merging(5000, 5000).rounds()
+  steps = grouped[..grouped.size - 1].flat_map(round => copy round)
+  damaged = Schedule.of(:merge(5000, 5000), steps)
+  expect damaged.check() fails TooLarge { .. }
+  found = refuted(damaged, 1000)
+  expect found.input[..5000].is_sorted() and found.input[5000..].is_sorted()
+}
+
+test "a schedule is checked in full within the limit, and by tries over it" {
+  damaged = Schedule.of(:sort(4), steps_of([(0, 1), (2, 3), (0, 2), (1, 3)]))
+  expect "{refuted(damaged, each(1, 0, -1, 1000))}"
+    == "1010 becomes 0101, which is wrong at position 1"
+  expect digits(refuted(damaged, 1000, max_work: 0).input) is "0101" | "0110" | "1001" | "1010"
+}
+
+test "a right schedule that's within the limit passes, whatever the tries" {
+  expect sorting(9).check(tries: 1) succeeds
+  expect selecting(9, [4]).check(tries: each(1_000_000, Int.max_value())) succeeds
+}
+
+test "a schedule that's over the limit doesn't pass, even if every try comes out right" {
+  right = each(selecting(49, [24]), sorting(64), merging(3, 200), sorting(0), merging(0, 0))
+  expect right.check(max_work: -1, tries: 1000) fails TooLarge { max_work: -1 }
+
+  // This is wrong on one input, which so few tries don't reach.
+  steps = List.filled_by(98, i => Step { low: i + 1, high: 99 })
+  expect Schedule.of(:sort(100), steps).trimmed([99]).check(tries: 10) fails TooLarge { .. }
+}
+
 fn expect_columns_match_apply(schedule: Schedule, width: Size, seed: Int) {
   var rng = random.new(seed)
   given = List.filled_by(schedule.length(), _ => List.filled_by(width, _ => rng.below(20)))

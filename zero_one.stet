@@ -1,4 +1,4 @@
-// Searches all the inputs of zeros and ones for one that some steps get wrong.
+// Searches inputs of zeros and ones for one that some steps get wrong.
 //
 // Inputs are tried 64 at a time. Each position has a word, and bit k of every word, which is called
 // lane k, belongs to one input. The lesser of two bits is their AND, and the greater is their OR.
@@ -117,6 +117,60 @@ fn Batch.find_mistake(self, steps: [Step], outputs: [Int], edit scratch: [u64]) 
   none
 }
 
+// Tries the inputs at 0..count, and returns the mistake on the earliest one that has any.
+pub fn find_first_mistake(
+  steps: [Step],
+  outputs: [Int],
+  length: Size,
+  count: Int,
+  input_at: fn(Int) -> List<u8>,
+) -> Mistake? {
+  proved require all_fit(steps, length), are_positions(outputs, length)
+  proved require every index in 0..count {
+    is_zero_one(input_at(index)) and input_at(index).size == length
+  }
+
+  var batch = Batch(length), scratch = List.filled(length, u64(0)), tried = 0
+  while tried < count {
+    used = min(count - tried, lanes)
+    for lane in 0..used { batch.set_lane(lane, input_at(tried + lane)) }
+    if batch.find_first_mistake(used, steps, outputs, edit scratch) is some(mistake) {
+      return mistake
+    }
+
+    tried += used
+  }
+
+  none
+}
+
+// Looks only at the first `used` lanes, and prefers an earlier lane to an earlier output.
+// `find_mistake` does the reverse, which decides the counterexample that a full check gives.
+fn Batch.find_first_mistake(
+  self,
+  used: Size,
+  steps: [Step],
+  outputs: [Int],
+  edit scratch: [u64],
+) -> Mistake? {
+  require scratch.size == @inputs.size, used <= lanes
+  proved require @is_valid() and all_fit(steps, @inputs.size), are_positions(outputs, @inputs.size)
+
+  scratch.copy_from(@inputs)
+  apply_to_lanes(steps, edit scratch)
+  var first_lane: Int = used, wrong_position = 0
+  for position in outputs {
+    lane = (scratch[position] ^ @sorted[position]).trailing_zeros()
+    if lane < first_lane {
+      first_lane = lane
+      wrong_position = position
+    }
+  }
+
+  if first_lane == used { return none }
+  Mistake { input: lane_of(@inputs, first_lane), position: wrong_position }
+}
+
 fn apply_to_lanes(steps: [Step], edit words: [u64]) {
   proved require all_fit(steps, words.size)
   claim every lane in 0..lanes {
@@ -212,6 +266,25 @@ fn Batch.fill_for_merge(edit self, first: Size, short_zeros: Size, long_zeros: S
   }
 
   proof merge_batch(self, first, short_zeros, long_zeros)
+}
+
+// Replaces one lane's input, and leaves the others as they are.
+fn Batch.set_lane(edit self, lane: Int, input: [u8]) {
+  require 0 <= lane < lanes
+  proved require @has_length(input.size), is_zero_one(input)
+
+  first_one = input.count(item => item == 0)
+  for i, item in input {
+    @inputs[i] = with_lane(@inputs[i], lane, item == 1)
+    @sorted[i] = with_lane(@sorted[i], lane, i >= first_one)
+  }
+}
+
+fn with_lane(word: u64, lane: Int, is_set: Bool) -> u64 {
+  require 0 <= lane < lanes
+
+  bit = u64(1) << lane
+  (word & ~bit) | (if is_set { bit } else { 0 })
 }
 
 fn lanes_up_to(last: Int) -> u64 {
