@@ -493,6 +493,55 @@ test "a schedule that's over the limit doesn't pass, even if every try comes out
   expect Schedule.of(:sort(100), steps).trimmed([99]).check(tries: 10) fails TooLarge { .. }
 }
 
+// The plain version of the tries, which takes one input at a time. Returns the index of the first
+// that comes out wrong.
+fn first_wrong_try(schedule: Schedule, tries: Int) -> Int? {
+  for index in 0..tries {
+    input = schedule.job.drawn_input(index)
+    (actual, expected) = (applied(schedule, input), input.sorted())
+    if schedule.outputs.any(position => actual[position] != expected[position]) { return index }
+  }
+
+  none
+}
+
+// The check has to miss the first wrong input with one try too few, and to report it with enough.
+fn expect_honest_tries(schedule: Schedule, tries: Int) {
+  wrong = first_wrong_try(schedule, tries)
+  expect schedule.check(max_work: 0, tries: wrong else tries) fails TooLarge { max_work: 0 }
+  index = wrong else return
+  for enough in [index + 1, tries] {
+    expect refuted(schedule, enough, max_work: 0).input == schedule.job.drawn_input(index)
+  }
+}
+
+test "tries of any steps agree with the plain version" (
+  pairs: List<(Position, Position)>,
+  first: Position,
+  output: Position,
+  tries: u8,
+) {
+  for job in [Job.sort(few), Job.merge(first, few - first)] {
+    expect_honest_tries(arbitrary(job, pairs), tries)
+    expect_honest_tries(arbitrary(job, pairs).trimmed([output]), tries)
+  }
+}
+
+// Many of these mistakes are rare enough to show only after the first batch.
+test "tries of a schedule that lacks one step stop where the plain version stops" {
+  whole = each(sorting(16), merging(20, 13))
+  for index in 0..whole.steps.size {
+    expect_honest_tries(without_step(whole, index), 500)
+    expect_honest_tries(without_step(whole, index).trimmed([8]), 500)
+  }
+}
+
+test "200,000 tries expose each way to leave a step out of the sort of 64" {
+  whole = sorting(64)
+  expect whole.steps.size == 543
+  for index in 0..543 { _ = refuted(without_step(whole, index), 200_000) }
+}
+
 fn expect_columns_match_apply(schedule: Schedule, width: Size, seed: Int) {
   var rng = random.new(seed)
   given = List.filled_by(schedule.length(), _ => List.filled_by(width, _ => rng.below(20)))
