@@ -54,6 +54,7 @@ pub type Schedule {
     step => step.low < job.length() and step.high < job.length() and step.low != step.high
   )
   claim all_fit(@steps, @job.length())
+  claim @job.length() <= Size.max_items()
   claim every position in @outputs { 0 <= position < @job.length() }
   claim @outputs.strictly_sorted((a, b) => a < b)
 
@@ -367,20 +368,28 @@ pub const default_max_work = 1_000_000_000_000
 // `tries` inputs are drawn, and the first that comes out wrong is the counterexample. If none does,
 // the schedule may still be wrong, so the check fails with `TooLarge`.
 pub fn Schedule.check(self, max_work: Int = default_max_work, tries: Int = 0)
-    fails Counterexample | TooLarge {
+    fails Counterexample | TooLarge uses nothing {
   spec is_too_large = @job.input_count() * (@steps.size + @length()) > max_work
   claim if succeeds { @is_right() }
   claim if @is_right() { never fails Counterexample }
   claim if fails Counterexample(found) { found.refutes(self) }
-  claim (fails TooLarge)
-    == (is_too_large
-      and every index in 0..tries { zero_one.passes(@steps, @outputs, @job.drawn_input(index)) })
+  claim (fails TooLarge) == (is_too_large and @passes_draws(tries))
+
+  // The tries play no part within the limit. Over it, nothing passes, and the first mistake counts.
+  claim if is_too_large { fails } else { Schedule.find_drawn_mistake never called }
+  claim if is_too_large and fails Counterexample(found) { @is_first_wrong_draw(found.input, tries) }
 
   // Work is only a fair measure of time if every job shares each pass over the steps among many
   // inputs. A pass has room for 64, and all but the smallest jobs use at least half of that.
-  claim zero_one.apply_to_lanes.calls.size
-    <= if is_too_large { max(tries, 0).ceil_div(64) } else { max(@job.input_count() / 32, 32) }
+  claim if not is_too_large {
+    zero_one.apply_to_lanes.calls.size <= max(@job.input_count() / 32, 32)
+  }
 
+  claim if is_too_large {
+    zero_one.apply_to_lanes.calls.size <= max(tries, 0).ceil_div(64)
+  }
+
+  proof if @job is :merge(first, second) { merge_fills_lanes(first, second) }
   found: zero_one.Mistake? = if @work_to_check() is some(work) and work <= max_work {
     match @job {
       :sort(length) => zero_one.find_sorting_mistake(@steps, @outputs, length)
@@ -411,6 +420,14 @@ fn Schedule.work_to_check(self) -> Int? {
 }
 
 fn Schedule.find_drawn_mistake(self, tries: Int) -> zero_one.Mistake? {
+  claim if result is some(mistake) {
+    @job.allows(mistake.input) and mistake.is_real(@steps, @outputs)
+  }
+
+  claim if result is some(mistake) { @is_first_wrong_draw(mistake.input, tries) }
+  claim (result is none) == @passes_draws(tries)
+  claim zero_one.apply_to_lanes.calls.size <= max(tries, 0).ceil_div(64)
+
   // A plain refusal costs nothing, however long the schedule is.
   if tries <= 0 { return none }
 
@@ -425,6 +442,7 @@ const draw_seed = 0
 // It draws a count and then places the items. Tossing a coin for each item would almost never give
 // a long input a lone zero, and some mistakes show on nothing else.
 fn Job.drawn_input(self, index: Int) -> List<u8> {
+  require @length() <= Size.max_items()
   claim is_zero_one(result) and @allows(result)
 
   var rng = random.stream(draw_seed, index)
@@ -440,6 +458,7 @@ fn Job.drawn_input(self, index: Int) -> List<u8> {
 
 // Returns some zeros and then some ones. Every count of ones is equally likely, from none to all.
 fn drawn_run(length: Size, edit rng: random.Rng) -> List<u8> {
+  proved require length <= Size.max_items()
   claim result.size == length and is_zero_one(result) and is_in_order(result, 0, length)
 
   first_one = rng.between(0, length)
@@ -510,6 +529,16 @@ pub spec fn Counterexample.refutes(self, schedule: Schedule) -> Bool {
     and schedule.outputs.has(@position)
     and 0 <= @position < @output.size
     and (@output[@position] == 0) != (@position < zeros(@input))
+}
+
+// Whether every output comes out right on each of the first `tries` inputs that are drawn.
+pub spec fn Schedule.passes_draws(self, tries: Int) -> Bool {
+  every index in 0..tries { zero_one.passes(@steps, @outputs, @job.drawn_input(index)) }
+}
+
+// Whether this input is drawn within so many tries, and all those before it come out right.
+pub spec fn Schedule.is_first_wrong_draw(self, input: [u8], tries: Int) -> Bool {
+  any index in 0..tries { input == @job.drawn_input(index) and @passes_draws(index) }
 }
 
 pub spec fn Schedule.has_outputs(self, positions: [Int]) -> Bool {

@@ -130,10 +130,36 @@ pub fn find_first_mistake(
     is_zero_one(input_at(index)) and input_at(index).size == length
   }
 
+  claim if result is some(mistake) {
+    mistake.is_real(steps, outputs) and any index in 0..count {
+      mistake.input == input_at(index)
+        and every earlier in 0..index { passes(steps, outputs, input_at(earlier)) }
+    }
+  }
+
+  claim if result is none {
+    every index in 0..count { passes(steps, outputs, input_at(index)) }
+  }
+
+  claim apply_to_lanes.calls.size <= max(count, 0).ceil_div(lanes)
+
   var batch = Batch(length), scratch = List.filled(length, u64(0)), tried = 0
   while tried < count {
+    invariant batch.has_length(length) and batch.is_valid()
+    invariant 0 <= tried <= max(count, 0) and (tried == count or tried % lanes == 0)
+    invariant every index in 0..tried { passes(steps, outputs, input_at(index)) }
+    invariant apply_to_lanes.calls.size == tried.ceil_div(lanes)
+
     used = min(count - tried, lanes)
-    for lane in 0..used { batch.set_lane(lane, input_at(tried + lane)) }
+    for lane in 0..used {
+      invariant batch.has_length(length) and batch.is_valid()
+      invariant every index in tried..tried + lane {
+        in_lane(batch.inputs, index - tried) == input_at(index)
+      }
+
+      batch.set_lane(lane, input_at(tried + lane))
+    }
+
     if batch.find_first_mistake(used, steps, outputs, edit scratch) is some(mistake) {
       return mistake
     }
@@ -155,11 +181,28 @@ fn Batch.find_first_mistake(
 ) -> Mistake? {
   require scratch.size == @inputs.size, used <= lanes
   proved require @is_valid() and all_fit(steps, @inputs.size), are_positions(outputs, @inputs.size)
+  claim if result is some(mistake) {
+    mistake.is_real(steps, outputs) and any lane in 0..used {
+      mistake.input == in_lane(@inputs, lane)
+        and every earlier in 0..lane { passes(steps, outputs, in_lane(@inputs, earlier)) }
+    }
+  }
+
+  claim if result is none {
+    every lane in 0..used { passes(steps, outputs, in_lane(@inputs, lane)) }
+  }
 
   scratch.copy_from(@inputs)
   apply_to_lanes(steps, edit scratch)
   var first_lane: Int = used, wrong_position = 0
-  for position in outputs {
+  for done, position in outputs {
+    invariant 0 <= first_lane <= used
+    invariant every lane in 0..first_lane { passes(steps, outputs[..done], in_lane(@inputs, lane)) }
+    invariant if first_lane < used {
+      outputs.has(wrong_position)
+        and not is_right_at(steps, in_lane(@inputs, first_lane), wrong_position)
+    }
+
     lane = (scratch[position] ^ @sorted[position]).trailing_zeros()
     if lane < first_lane {
       first_lane = lane
@@ -271,17 +314,24 @@ fn Batch.fill_for_merge(edit self, first: Size, short_zeros: Size, long_zeros: S
 // Replaces one lane's input, and leaves the others as they are.
 fn Batch.set_lane(edit self, lane: Int, input: [u8]) {
   require 0 <= lane < lanes
-  proved require @has_length(input.size), is_zero_one(input)
+  proved require @has_length(input.size) and @is_valid(), is_zero_one(input)
+  claim @has_length(input.size) and @is_valid()
+  claim every other in 0..lanes {
+    in_lane(@inputs, other) == if other == lane { input } else { in_lane(old @inputs, other) }
+  }
 
   first_one = input.count(item => item == 0)
   for i, item in input {
     @inputs[i] = with_lane(@inputs[i], lane, item == 1)
     @sorted[i] = with_lane(@sorted[i], lane, i >= first_one)
   }
+
+  proof lane_is_replaced(self, old self, lane, input)
 }
 
 fn with_lane(word: u64, lane: Int, is_set: Bool) -> u64 {
   require 0 <= lane < lanes
+  claim has_lane_replaced(result, word, lane, is_set)
 
   bit = u64(1) << lane
   (word & ~bit) | (if is_set { bit } else { 0 })

@@ -50,6 +50,12 @@ proof fn bits_come_out_right(schedule: Schedule, input: [u8], position: Int) {
   prove has_rank(items, found, position)
 }
 
+// The left side is how many passes a merge's full check takes.
+proof fn merge_fills_lanes(first: Size, second: Size) {
+  claim (min(first, second) + 1) * (max(first, second) / 64 + 1)
+    <= max((first + 1) * (second + 1) / 32, 32)
+}
+
 proof fn sort_is_right(schedule: Schedule, length: Size) {
   require schedule.job == :sort(length), batcher.sorts(schedule.steps, 0, length)
   claim schedule.is_right()

@@ -272,3 +272,32 @@ proof fn runs_cover_all(steps: [Step], outputs: [Int], first: Size, second: Size
     prove input == merge_input(first, second, short_zeros, long_zeros)
   }
 }
+
+// Drawn inputs go into a batch a lane at a time.
+
+spec fn has_lane_replaced(word: u64, before: u64, lane: Int, is_set: Bool) -> Bool {
+  every other in 0..lanes {
+    has_bit(word, other) == if other == lane { is_set } else { has_bit(before, other) }
+  }
+}
+
+proof fn lane_is_replaced(batch: Batch, before: Batch, lane: Int, input: [u8]) {
+  require batch.has_length(input.size), before.has_length(input.size), before.is_valid()
+  require 0 <= lane < lanes, is_zero_one(input)
+  require every i in 0..input.size {
+    has_lane_replaced(batch.inputs[i], before.inputs[i], lane, input[i] == 1)
+      and has_lane_replaced(batch.sorted[i], before.sorted[i], lane, i >= zeros(input))
+  }
+
+  claim every other in 0..lanes {
+    in_lane(batch.inputs, other)
+      == if other == lane { input } else { in_lane(before.inputs, other) }
+  }
+
+  claim batch.is_valid()
+
+  prove in_lane(batch.inputs, lane) == input
+  prove every other in 0..lanes {
+    other == lane or in_lane(batch.inputs, other) == in_lane(before.inputs, other)
+  }
+}
