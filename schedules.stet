@@ -8,10 +8,10 @@ must terminate
 
 part filters, proofs/schedules
 
-import random
 import ./batcher
 import ./bits { cut, is_right_at, is_zero_one, sorted_run_is_split, zero_one_principle, zeros }
 import ./columns { column, has_width, width_of }
+import ./draws { drawn_input }
 import ./edges
 import ./mirror
 import ./orders { has_rank_by, is_in_order_by }
@@ -376,7 +376,7 @@ pub fn Schedule.check(self, max_work: Int = default_max_work, tries: Int = 0)
   claim (fails TooLarge) == (is_too_large and @passes_draws(tries))
 
   // The tries play no part within the limit. Over it, nothing passes, and the first mistake counts.
-  claim if is_too_large { fails } else { Schedule.find_drawn_mistake never called }
+  claim if is_too_large { fails } else { zero_one.find_drawn_mistake never called }
   claim if is_too_large and fails Counterexample(found) { @is_first_wrong_draw(found.input, tries) }
 
   // Work is only a fair measure of time if every job shares each pass over the steps among many
@@ -396,7 +396,7 @@ pub fn Schedule.check(self, max_work: Int = default_max_work, tries: Int = 0)
       :merge(first, second) => zero_one.find_merging_mistake(@steps, @outputs, first, second)
     }
   } else {
-    @find_drawn_mistake(tries) else fail TooLarge { max_work }
+    zero_one.find_drawn_mistake(@steps, @outputs, @job, tries) else fail TooLarge { max_work }
   }
 
   proof if found is none { bits_are_enough(self) }
@@ -417,52 +417,6 @@ fn Schedule.work_to_check(self) -> Int? {
   }
 
   inputs.checked_mul(@steps.size + @length())
-}
-
-fn Schedule.find_drawn_mistake(self, tries: Int) -> zero_one.Mistake? {
-  claim if result is some(mistake) {
-    @job.allows(mistake.input) and mistake.is_real(@steps, @outputs)
-  }
-
-  claim if result is some(mistake) { @is_first_wrong_draw(mistake.input, tries) }
-  claim (result is none) == @passes_draws(tries)
-  claim zero_one.apply_to_lanes.calls.size <= max(tries, 0).ceil_div(64)
-
-  // A plain refusal costs nothing, however long the schedule is.
-  if tries <= 0 { return none }
-
-  zero_one.find_first_mistake(@steps, @outputs, @length(), tries, index => @job.drawn_input(index))
-}
-
-// Any seed would do, but another would change the counterexamples that callers get.
-const draw_seed = 0
-
-// Returns the input of zeros and ones for the try at this index, which is the same on every run.
-//
-// It draws a count and then places the items. Tossing a coin for each item would almost never give
-// a long input a lone zero, and some mistakes show on nothing else.
-fn Job.drawn_input(self, index: Int) -> List<u8> {
-  require @length() <= Size.max_items()
-  claim is_zero_one(result) and @allows(result)
-
-  var rng = random.stream(draw_seed, index)
-  match self {
-    :sort(length) => {
-      var input = drawn_run(length, edit rng)
-      rng.shuffle(edit input)
-      input
-    }
-    :merge(first, second) => drawn_run(first, edit rng) + drawn_run(second, edit rng)
-  }
-}
-
-// Returns some zeros and then some ones. Every count of ones is equally likely, from none to all.
-fn drawn_run(length: Size, edit rng: random.Rng) -> List<u8> {
-  proved require length <= Size.max_items()
-  claim result.size == length and is_zero_one(result) and is_in_order(result, 0, length)
-
-  first_one = rng.between(0, length)
-  List.filled_by(length, i => u8(Int(i >= first_one)))
 }
 
 // The claims above are written in terms of these definitions, which are never compiled.
@@ -533,12 +487,12 @@ pub spec fn Counterexample.refutes(self, schedule: Schedule) -> Bool {
 
 // Whether every output comes out right on each of the first `tries` inputs that are drawn.
 pub spec fn Schedule.passes_draws(self, tries: Int) -> Bool {
-  every index in 0..tries { zero_one.passes(@steps, @outputs, @job.drawn_input(index)) }
+  every index in 0..tries { zero_one.passes(@steps, @outputs, drawn_input(@job, index)) }
 }
 
 // Whether this input is drawn within so many tries, and all those before it come out right.
 pub spec fn Schedule.is_first_wrong_draw(self, input: [u8], tries: Int) -> Bool {
-  any index in 0..tries { input == @job.drawn_input(index) and @passes_draws(index) }
+  any index in 0..tries { input == drawn_input(@job, index) and @passes_draws(index) }
 }
 
 pub spec fn Schedule.has_outputs(self, positions: [Int]) -> Bool {

@@ -374,7 +374,7 @@ test "a check finds the one wrong input among thousands" {
 // Counts the draws that have each key.
 fn tally<K: Key + Copy + Owned>(job: Job, draws: Size, key: fn([u8]) -> K) -> Map<K, Int> {
   var counts = Map<K, Int>()
-  for index in 0..draws { counts.increment(key(job.drawn_input(index))) }
+  for index in 0..draws { counts.increment(key(drawn_input(job, index))) }
   counts
 }
 
@@ -497,7 +497,7 @@ test "a schedule that's over the limit doesn't pass, even if every try comes out
 // that comes out wrong.
 fn first_wrong_try(schedule: Schedule, tries: Int) -> Int? {
   for index in 0..tries {
-    input = schedule.job.drawn_input(index)
+    input = drawn_input(schedule.job, index)
     (actual, expected) = (applied(schedule, input), input.sorted())
     if schedule.outputs.any(position => actual[position] != expected[position]) { return index }
   }
@@ -511,7 +511,7 @@ fn expect_honest_tries(schedule: Schedule, tries: Int) {
   expect schedule.check(max_work: 0, tries: wrong else tries) fails TooLarge { max_work: 0 }
   index = wrong else return
   for enough in [index + 1, tries] {
-    expect refuted(schedule, enough, max_work: 0).input == schedule.job.drawn_input(index)
+    expect refuted(schedule, enough, max_work: 0).input == drawn_input(schedule.job, index)
   }
 }
 

@@ -6,6 +6,8 @@
 part proofs/zero_one
 
 import ./bits { is_right_at, is_split, is_zero_one, sorted_run_is_split, zeros }
+import ./draws { drawn_input }
+import ./schedules { Job }
 import ./steps { Step, after_step, all_fit, is_in_order, outcome }
 
 const lanes = 64
@@ -117,47 +119,46 @@ fn Batch.find_mistake(self, steps: [Step], outputs: [Int], edit scratch: [u64]) 
   none
 }
 
-// Tries the inputs at 0..count, and returns the mistake on the earliest one that has any.
-pub fn find_first_mistake(
-  steps: [Step],
-  outputs: [Int],
-  length: Size,
-  count: Int,
-  input_at: fn(Int) -> List<u8>,
-) -> Mistake? {
-  proved require all_fit(steps, length), are_positions(outputs, length)
-  proved require every index in 0..count {
-    is_zero_one(input_at(index)) and input_at(index).size == length
+// Tries this many drawn inputs, and stops at the first that comes out wrong.
+pub fn find_drawn_mistake(steps: [Step], outputs: [Int], job: Job, tries: Int) -> Mistake? {
+  proved require job.length() <= Size.max_items()
+  proved require all_fit(steps, job.length()), are_positions(outputs, job.length())
+  claim if result is some(mistake) {
+    job.allows(mistake.input) and mistake.is_real(steps, outputs)
   }
 
   claim if result is some(mistake) {
-    mistake.is_real(steps, outputs) and any index in 0..count {
-      mistake.input == input_at(index)
-        and every earlier in 0..index { passes(steps, outputs, input_at(earlier)) }
+    any index in 0..tries {
+      mistake.input == drawn_input(job, index)
+        and every earlier in 0..index { passes(steps, outputs, drawn_input(job, earlier)) }
     }
   }
 
   claim if result is none {
-    every index in 0..count { passes(steps, outputs, input_at(index)) }
+    every index in 0..tries { passes(steps, outputs, drawn_input(job, index)) }
   }
 
-  claim apply_to_lanes.calls.size <= max(count, 0).ceil_div(lanes)
+  claim apply_to_lanes.calls.size <= max(tries, 0).ceil_div(lanes)
 
+  // A plain refusal costs nothing, however long the schedule is.
+  if tries <= 0 { return none }
+
+  length = job.length()
   var batch = Batch(length), scratch = List.filled(length, u64(0)), tried = 0
-  while tried < count {
+  while tried < tries {
     invariant batch.has_length(length) and batch.is_valid()
-    invariant 0 <= tried <= max(count, 0) and (tried == count or tried % lanes == 0)
-    invariant every index in 0..tried { passes(steps, outputs, input_at(index)) }
+    invariant 0 <= tried <= tries and (tried == tries or tried % lanes == 0)
+    invariant every index in 0..tried { passes(steps, outputs, drawn_input(job, index)) }
     invariant apply_to_lanes.calls.size == tried.ceil_div(lanes)
 
-    used = min(count - tried, lanes)
+    used = min(tries - tried, lanes)
     for lane in 0..used {
       invariant batch.has_length(length) and batch.is_valid()
       invariant every index in tried..tried + lane {
-        in_lane(batch.inputs, index - tried) == input_at(index)
+        in_lane(batch.inputs, index - tried) == drawn_input(job, index)
       }
 
-      batch.set_lane(lane, input_at(tried + lane))
+      batch.set_lane(lane, drawn_input(job, tried + lane))
     }
 
     if batch.find_first_mistake(used, steps, outputs, edit scratch) is some(mistake) {
