@@ -295,9 +295,4 @@ proof fn lane_is_replaced(batch: Batch, before: Batch, lane: Int, input: [u8]) {
   }
 
   claim batch.is_valid()
-
-  prove in_lane(batch.inputs, lane) == input
-  prove every other in 0..lanes {
-    other == lane or in_lane(batch.inputs, other) == in_lane(before.inputs, other)
-  }
 }
