@@ -5,7 +5,6 @@
 
 part proofs/zero_one
 
-import hint
 import ./bits { is_right_at, is_split, is_zero_one, sorted_run_is_split, zeros }
 import ./draws { drawn_input }
 import ./schedules { Job }
@@ -222,8 +221,6 @@ fn apply_to_lanes(steps: [Step], edit words: [u64]) {
     in_lane(words, lane) == outcome(steps, in_lane(old words, lane))
   }
 
-  // Inlined among all the searches, this made a sort's full check run 3% more instructions.
-  hint.no_inline()
   for done, step in steps {
     proof step_on_lanes(step, words)
     spec next = after_word_step(step, words)
