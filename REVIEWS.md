@@ -25,3 +25,39 @@ None of these breaks a stated rule, but each could hurt a user.
 Two sentences said more than their claims, and are corrected there.
 - "No call panics or runs forever, for any type of item." The prover covers only the types that the package uses, and leaves others to the importer's check. That check passed for a record of an i16 and an F32.
 - "[A filter] takes the schedule's steps on as many columns as there are places kept, … and on at most 2,048 at a time." The limit is the code's own constant, and only the `_ranks` calls claim the count. With that constant at a million, and `filter_signal` filtering some signals twice, `stet prove` still passed.
+
+## 2027-01-09, at 9a77fd7
+**Two bugs found. Neither gives a wrong answer.** This review looked where the one above didn't, from separate programs that add the package with `stet add`.
+
+### Bugs
+1. **A program that filters some kinds of tuple can't be released.**
+   - Input: run `stet release` on this program, which has no claim or `must` line of its own.
+     ```stet
+     import local/schedules
+
+     fn main() {
+       items: List<(Int, [F64; 2])> = [(1, [2.0, 1.0]), (1, [2.0, 1.0])]
+       run = schedules.centered_run(3)
+       Console.print("{schedules.selecting(3, [1]).filter_signal(items, run, :nearest, 1)}")
+     }
+     ```
+   - Right answer: a release. The filter's signature accepts these items, and README.md describes their order. It says that other tuples are only tested, but not that they can stop a release.
+   - What happened: "release: FAILED: the claim at deps/local.schedules/steps.stet:29 isn't proved", for `goes_before<(Int, [F64; 2])>`. `stet prove` fails too, and `--thorough` helps neither. `stet check` and `stet build` pass, so the user finds out late. The built program is right on all 2,500 pairs of 50 such items, with NaNs and signed zeros.
+   - `filter_picture` and `apply_to_columns` fail on that type too, and `filter_signal` also fails on `(Int, [F32; 3])` and `([F64; 2], Int)`. `apply` is released with `(Int, [F64; 2])`. So is a filter of `[F64; 2]`, `(F32, [F32; 3])`, `(Int, (F64, F64))` or a record of an Int and an `[F64; 2]`.
+2. **A filter for the least or greatest of a large window takes over three times as long as by hand.**
+   - Input: a picture of random Ints, 640 wide and 480 high, filtered by `selecting(2601, [0])` with `centered_rectangle(51, 51)`, `:inside` and rank 0, in an optimized build. Compare `by_hand` in bench/filters.stet, changed to read rank 0, which returns the same picture.
+   - Right answer: about 0.35 s at most. NOTES.md says that a filter "takes at most about twice as long as filling a table of columns by hand for each row", and that took 0.17 s.
+   - What happened: it took 0.60 s, at best of five. Three runs gave 3.3 to 3.7 times as long. Rank 2,600 is as slow, and so are F64s, and F32s with a 101 by 101 window. It was 2.6 times at 41 by 41.
+   - With `:inside`, the medians and bytes that were timed stayed within the rule. So did windows up to 31 by 31, and a picture 4,000 wide.
+
+### What else was tried
+- 24 types of item against the standard sort, with the 18 plain ones also filtered against a plain model. They included Bool, Char, `()`, an empty array, Decimals, Durations, distinct floats, Strs, slices, and NaNs inside a Box, a Frozen or nested tuples.
+- That program as an optimized, `--dev`, `--min`, `--no-avx512`, JavaScript and Wasm build, and as a release without the tuple that bug 1 stops. All gave the same answers, including the counterexamples from tries.
+- 20,000 sorts and merges of 2 to 11 items, with up to two steps replaced or added in either direction, and then trimmed. The full check and the tries both agreed with trying each input by hand, and reversing each round changed no result.
+- Eight tasks filtering with one schedule, one list as both signal and window, and an `is_before` that answers at random. Forging or editing a schedule from outside doesn't compile.
+- Constant medians of 49 to 10,000 under `must not panic`, and an importer's own claims about i16s, which were proved.
+- Times of 320 filters by type, picture, window and rank, and of lopsided merges and their checks with the runs exchanged.
+
+### For the owner to decide
+1. **A large window needs far more memory than its picture.** The least of each 101 by 101 square, in a 640 by 480 picture of F64s, peaked at 203 MB, where the picture is 2.5 MB. README.md gives the table's size, but its one example of memory is 5 by 5.
+2. **A rank that's out of range is refused slowly in a long selection.** `selecting(1_000_000, [-1])` took 3 s to fail.
