@@ -1,0 +1,67 @@
+#!/usr/bin/env python3
+"""Checks that programs which import the package are released, whatever their type of item.
+
+An importer's release proves some things again for its own types, which `stet prove` here can't see.
+"""
+import subprocess
+import sys
+import tempfile
+from pathlib import Path
+
+PAIRS = """import local/schedules
+
+fn print_medians<T: Ordered + Plain + Shown>(row: [T]) {
+  window = schedules.centered_rectangle(1, 3)
+  Console.print("{schedules.selecting(3, [1]).filter_picture([copy row], window, :nearest, 1)}")
+}
+
+fn main() {
+  nan = F64.nan()
+  signal = [(2, [0.0, 0.0]), (1, [2.0, 1.0]), (1, [1.0, 5.0]), (0, [nan, 0.0])]
+  run = schedules.centered_run(3)
+  Console.print("{schedules.selecting(3, [1]).filter_signal(signal, run, :nearest, 1)}")
+
+  var rows: List<List<(Int, [F64; 2])>> = [
+    [(1, [2.0, 1.0]), (0, [nan, 0.0])],
+    [(1, [1.0, 5.0]), (3, [0.0, 0.0])],
+  ]
+  schedules.sorting(2).apply_to_columns(edit rows)
+  Console.print("{rows}")
+
+  print_medians<(Int, [F64; 2])>([(1, [2.0, 1.0]), (0, [1.0, 0.0])])
+  print_medians<([F64; 2], Int)>([([2.0, 1.0], 1), ([1.0, 0.0], 0)])
+  print_medians<(Int, [F32; 3])>([(1, [2.0, 1.0, 0.0]), (0, [1.0, 0.0, 0.0])])
+}
+"""
+
+PAIR_ANSWERS = """[(2, [0, 0]), (1, [2, 1]), (1, [2, 1]), (0, [NaN, 0])]
+[[(1, [1, 5]), (3, [0, 0])], [(1, [2, 1]), (0, [NaN, 0])]]
+[[(1, [2, 1]), (0, [1, 0])]]
+[[([2, 1], 1), ([1, 0], 0)]]
+[[(1, [2, 1, 0]), (0, [1, 0, 0])]]
+"""
+
+
+def run(folder, *command):
+    done = subprocess.run(command, cwd=folder, capture_output=True, text=True, timeout=600)
+    if done.returncode != 0:
+        sys.exit(f"{' '.join(command)} failed:\n{done.stdout}{done.stderr}")
+
+    return done.stdout
+
+
+def expect_release(source, answers):
+    with tempfile.TemporaryDirectory() as temporary:
+        folder = Path(temporary)
+        (folder / "package.stet").write_text(Path("package.stet").read_text())
+        (folder / "src").mkdir()
+        (folder / "src/main.stet").write_text(source)
+        run(folder, "stet", "add", str(Path.cwd()), "local/schedules")
+        run(folder, "stet", "release")
+        printed = run(folder, "out/main")
+
+    if printed != answers:
+        sys.exit(f"the released program's answers are wrong:\n{printed}")
+
+
+expect_release(PAIRS, PAIR_ANSWERS)
