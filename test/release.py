@@ -41,6 +41,48 @@ PAIR_ANSWERS = """[(2, [0, 0]), (1, [2, 1]), (1, [2, 1]), (0, [NaN, 0])]
 [[(1, [2, 1, 0]), (0, [1, 0, 0])]]
 """
 
+# These have each kind of part that an item can have, and each way of combining parts.
+TYPES = [
+    "Sample",
+    "[(Int, [F64; 2]); 3]",
+    "(u8, [[F32; 2]; 2])",
+    "(Sample, Wrapped<(i128, [F32; 3])>)",
+    "(Usd, [Meters; 2], Duration)",
+    "((), Bool, Char, [F64; 0])",
+    "[u8; 300]",
+]
+
+# This makes every call that takes items. Its inputs are empty, so it needs no value of each type.
+EVERY_CALL = """import local/schedules
+
+data Sample { id: Int, levels: [F64; 2] }
+Sample is Ordered
+
+type Wrapped<T> = distinct T
+type Meters = distinct F64
+type Usd = Decimal(2)
+
+const no_steps = schedules.sorting(0)
+const median = schedules.selecting(3, [1])
+const run = schedules.centered_run(3)
+const rectangle = schedules.centered_rectangle(1, 3)
+
+fn make_every_call<T: Ordered + Plain>() {
+  var items = List<T>(), rows = List<List<T>>()
+  no_steps.apply(edit items)
+  no_steps.apply_with(edit items, (a, b) => a < b)
+  no_steps.apply_to_columns(edit rows)
+  signal = median.filter_signal(items, run, :nearest, 1)
+  picture = median.filter_picture(rows, rectangle, :mirror, 1)
+  Console.print("{signal.size} {picture.size}")
+}
+"""
+
+
+def program_for(types, must=""):
+    calls = "".join(f"  make_every_call<{name}>()\n" for name in types)
+    return f"{must}\n{EVERY_CALL}\nfn main() {{\n{calls}}}\n", "0 0\n" * len(types)
+
 
 def run(folder, *command):
     done = subprocess.run(command, cwd=folder, capture_output=True, text=True, timeout=600)
@@ -65,3 +107,5 @@ def expect_release(source, answers):
 
 
 expect_release(PAIRS, PAIR_ANSWERS)
+expect_release(*program_for(TYPES))
+expect_release(*program_for(TYPES[:2], "must not panic"))
