@@ -1,4 +1,7 @@
 // Applies steps to many inputs at once, which are the columns of a table.
+//
+// Nothing here has a `proved require`. An importer's release would have to prove it from the claims
+// about order, and Stet can't prove those for every type of item.
 
 part proofs/columns
 
@@ -43,10 +46,10 @@ inline fn apply_to_block<T: Ordered + Plain>(
   to: Size,
 ) {
   spec width = width_of(old rows)
-  proved require all_fit(steps, rows.size),
-    has_width(rows, width),
-    from <= to,
-    rows.size == 0 or to <= width
+  require steps.all(
+    step => step.low < rows.size and step.high < rows.size and step.low != step.high
+  )
+  require from <= to, rows.all(row => row.size == rows[0].size and to <= row.size)
   claim took_steps(steps, old rows, rows, width, from, to)
 
   // Each step is taken once and in order, on the whole block.
@@ -71,8 +74,9 @@ inline fn apply_to_block<T: Ordered + Plain>(
 
 inline fn take_step<T: Ordered + Plain>(step: Step, edit rows: [List<T>], from: Size, to: Size) {
   spec width = width_of(old rows)
-  proved require fits(step, rows.size), has_width(rows, width), from <= to <= width
-  claim took_step(step, old rows, rows, width, from, to)
+  require step.low < rows.size, step.high < rows.size, step.low != step.high
+  require from <= to, to <= rows[step.low].size, to <= rows[step.high].size
+  claim if has_width(old rows, width) { took_step(step, old rows, rows, width, from, to) }
   claim order_pair.calls.size == to - from
 
   rows.edit_two(step.low, step.high, (edit lows, edit highs) => {

@@ -789,6 +789,17 @@ test "and pairs of floats too, wherever their NaNs are" (
   expect_standard_order(given, first, rank, pair_key)
 }
 
+test "and pairs of an Int and an array of floats" (
+  picks: [(Key, Awkward, Awkward); few],
+  first: Position,
+  rank: Position,
+) {
+  given = picks.map(((key, a, b)) => (key, [awkward_floats[a], awkward_floats[b]]))
+  expect_standard_order(given, first, rank, item => {
+    if item.1.any(x => x.is_nan()) { none } else { some(item) }
+  })
+}
+
 test "apply orders lists of floats as the standard sort does" (picks: [List<Awkward>; few]) {
   given = picks.map(list => list.map(pick => awkward_floats[pick]))
   var items = copy given

@@ -141,7 +141,7 @@ fn PictureFilter.run_band(
 ) -> List<List<List<T>>> {
   require band.to <= @picture.size, band.size() <= strip_width, places.to <= @width
   require table.size == @window.size
-  proved require band.size() <= 1 or band.size() * places.size() <= strip_width
+  require band.size() <= 1 or band.size() * places.size() <= strip_width
   claim before columns.apply(taken, _, wide) { taken == @steps and wide <= strip_width }
   claim result.size == @ranks.size
   claim every index, rank in @ranks {
