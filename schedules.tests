@@ -152,6 +152,12 @@ test "a rank that's out of range is refused" {
   expect selecting(9, [4, rank]) fails NotAnOutput { position: rank }
 }
 
+test "a long selection refuses the first rank that's out of range without building anything" {
+  expect selecting(3_000_000, [-1]) fails NotAnOutput { position: -1 }
+  expect selecting(1_000_000, [0, 1_000_000, -1]) fails NotAnOutput { position: 1_000_000 }
+  expect selecting(Size.largest(), [0, -1]) fails NotAnOutput { position: -1 }
+}
+
 test "an output that was trimmed away can't be asked for again" {
   expect selecting(9, [3, 4]).trimmed([4]).steps == selecting(9, [4]).steps
   expect selecting(9, [4]).trimmed([3]) fails NotAnOutput { position: 3 }
