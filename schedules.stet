@@ -8,6 +8,7 @@ must terminate
 
 part filters, proofs/schedules
 
+import cost
 import ./batcher
 import ./bits { cut, is_right_at, is_zero_one, sorted_run_is_split, zero_one_principle, zeros }
 import ./columns { column, has_width, width_of }
@@ -93,6 +94,13 @@ pub fn selecting(length: Size, ranks: [Int]) -> Schedule fails NotAnOutput {
   claim if succeeds {
     result.job == :sort(length) and result.has_outputs(ranks) and result.is_right()
   }
+
+  // A refusal names the first rank that's out of range, and costs no more at a greater length.
+  claim if fails NotAnOutput(refused) {
+    ranks.first_where(rank => not (0 <= rank < length)) == refused.position
+  }
+
+  claim if fails { cost.steps() <= ranks.size }
 
   // It's the sort or its mirror image, whichever keeps fewer steps when it's trimmed.
   spec wanted = trim.marked(ranks, length)
