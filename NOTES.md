@@ -19,6 +19,7 @@
 - Items or a table of the wrong shape are refused, and left as they were.
 - A step has to name two different positions that its job has. `low` may be the later one.
 - Wanted outputs may be listed in any order, more than once or not at all. One that's out of range is refused, and so is one that an earlier trim gave up.
+- A selection refuses the first listed rank that's out of range, at once and in little memory, at any length.
 - A check judges only a schedule's outputs, so a trimmed one isn't blamed for its other positions.
 - Each step goes in the earliest round that it can.
 - Lengths of 0 and 1 are allowed, and take no steps.

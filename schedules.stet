@@ -110,6 +110,10 @@ pub fn selecting(length: Size, ranks: [Int]) -> Schedule fails NotAnOutput {
     result.steps == if mirror_steps.size < plain_steps.size { mirror_steps } else { plain_steps }
   }
 
+  for rank in ranks {
+    if not (0 <= rank < length) { fail NotAnOutput { position: rank } }
+  }
+
   // At most lengths Batcher's sort is lopsided. Of nine items, 8 steps lead to the first position
   // and 20 to the last. Its mirror image sorts too, and leans the other way.
   sort = sorting(length)
