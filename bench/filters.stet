@@ -17,9 +17,10 @@ fn time<E>(work: fn() -> Size fails E) -> Text fails E {
 
 // This leaves out the edges, as `:inside` does.
 pub fn by_hand<T: Ordered + Plain>(
-  median: Schedule,
+  schedule: Schedule,
   picture: [List<T>],
   side: Size,
+  rank: Int,
 ) -> List<List<T>> {
   width = picture[0].size - side + 1
   var table = List.filled(side * side, List.filled(width, picture[0][0]))
@@ -30,8 +31,8 @@ pub fn by_hand<T: Ordered + Plain>(
       }
     }
 
-    median.apply_to_columns(edit table)
-    copy table[side * side / 2]
+    schedule.apply_to_columns(edit table)
+    copy table[rank]
   })
 }
 
@@ -46,7 +47,7 @@ fn time_picture<T: Ordered + Plain>(kind: Str, signal: [T], width: Size, side: S
   })
 
   Console.print("{kind}, {width} wide, {side} by {side}")
-  Console.print("  by hand: {time(() => by_hand(median, picture, side).size)}")
+  Console.print("  by hand: {time(() => by_hand(median, picture, side, rank).size)}")
   for (name, window, edge) in [
     ("nearest", square[..], Edge<T>.nearest),
     ("mirror", square[..], Edge<T>.mirror),

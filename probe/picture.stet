@@ -23,7 +23,7 @@ fn main() {
       Console.print("{found.size} rows, {count(found, 100)} of 100, {count(found, 255)} of 255")
     }
   } else if way == "by hand" {
-    Console.print("{by_hand(median, picture, 3).size} rows")
+    Console.print("{by_hand(median, picture, 3, 4).size} rows")
   } else {
     Console.print("{median.filter_picture(picture, square, :mirror, 4).size} rows")
   }
