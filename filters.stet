@@ -149,6 +149,12 @@ pub fn Schedule.filter_picture_ranks<T: Ordered + Plain>(
   claim before columns.apply(taken, _, wide) { taken == @steps and wide <= sliding.strip_width }
   claim if succeeds { columns.order_pair.calls.size == @steps.size * places }
 
+  // The table is no wider than a row of the result, unless it's a megabyte of Ints at most.
+  spec row_size = windows.kept_width(picture.size, width_of(picture), window, edge)
+  claim before columns.apply<T>(_, table, wide) {
+    table.size == window.size and (wide <= row_size or table.size * wide <= 131_072)
+  }
+
   @require_filter(window.size, ranks)
   width = if picture.is_empty() { 0 } else { picture[0].size }
   if picture.find_where(row => row.size != width) is some(index) { fail UnevenRow { index } }

@@ -88,11 +88,15 @@ pub spec fn kept_rows<T: Plain>(height: Int, width: Int, window: [Offset], edge:
     .filter(row => edge is not :inside or kept_in_row(row, height, width, window, edge).size > 0)
 }
 
-// How many places of a picture a result has an item for. Each row that's kept has as many.
+// How many places a row of a result has. Each row that's kept has as many.
+pub spec fn kept_width<T: Plain>(height: Int, width: Int, window: [Offset], edge: Edge<T>) -> Int {
+  first = kept_rows(height, width, window, edge).first() else return 0
+  kept_in_row(first, height, width, window, edge).size
+}
+
+// How many places of a picture a result has an item for.
 pub spec fn kept_count<T: Plain>(height: Int, width: Int, window: [Offset], edge: Edge<T>) -> Int {
-  rows = kept_rows(height, width, window, edge)
-  first = rows.first() else return 0
-  rows.size * kept_in_row(first, height, width, window, edge).size
+  kept_rows(height, width, window, edge).size * kept_width(height, width, window, edge)
 }
 
 // What `is_filtered_signal` says, of each row that's kept.
