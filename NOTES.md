@@ -40,4 +40,5 @@
 - A schedule is a merging one if its job is `:merge`, even if it's hand-written or one of its runs is empty.
 - An input that's empty, or smaller than the window, isn't refused. A picture whose rows are empty keeps them, except with `:inside`, which drops them.
 - A centered run or rectangle with a side of 0 has no offsets.
-- A filter's working memory doesn't grow with a signal's length, a picture's height or the reach of the offsets. It takes at most about twice as long as filling a table of columns by hand for each row.
+- A filter's working memory doesn't grow with a signal's length, a picture's height or the reach of the offsets. A picture's filter needs at most about twice the table of columns that I'd fill by hand for each row, or a few megabytes if that's more.
+- A filter takes at most about twice as long as filling that table by hand, for large windows too, and at any rank.

@@ -335,3 +335,10 @@ test "nor where one band of a narrow picture's rows meets the next" {
   window = offsets_of([(-1, 0), (0, min(width - 1, 2)), (2, 0)])
   expect_plain_results(sorting(3), random_picture(height, width, 3), window, [2, 0])
 }
+
+// With 400 positions, the table has room for about 327 columns.
+test "nor where a large window leaves room for fewer rows in a band" {
+  (height, width) = each((45, 21), (4, 163), (3, 164), (2, 330))
+  least = Schedule.of(:sort(400), List.filled_by(399, i => Step { low: 0, high: i + 1 }))
+  expect_plain_results(least, random_picture(height, width, 4), centered_rectangle(20, 20), [0])
+}

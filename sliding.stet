@@ -14,6 +14,10 @@ import ./windows {
 // The table has at most this many columns, however large the input is.
 pub const strip_width = 2048
 
+// A picture's rows share the table only while it has at most this many items, and so stays in the
+// processor's cache. A limit in bytes would be better, but a package can't ask for an item's size.
+const shared_items = 1 << 17
+
 pub data SignalFilter<T: Ordered + Plain> {
   steps: [Step],
   signal: [T],
@@ -102,10 +106,10 @@ pub fn PictureFilter.run(self) -> List<List<List<T>>> {
   proof kept_is_rectangle(@picture.size, @width, @window, @edge, rows, places)
   if @edge is :inside and places.size() == 0 { return with_room<List<T>>(@ranks.size, 0) }
 
-  // Narrow rows share the table, since a step costs more to start than to take on a few columns.
-  band_height = max(strip_width / max(places.size(), 1), 1)
+  band_height = rows_per_band(@window.size, places.size())
+  table_width = min(band_height, rows.size()) * min(places.size(), strip_width)
   var filtered = with_room<List<T>>(@ranks.size, rows.size())
-  var table = List.filled(@window.size, List<T>()), from = rows.from
+  var table = with_room<T>(@window.size, table_width), from = rows.from
   while from < rows.to {
     invariant rows.from <= from <= rows.to
     invariant columns.order_pair.calls.size == @steps.size * ((from - rows.from) * places.size())
@@ -132,7 +136,18 @@ pub fn PictureFilter.run(self) -> List<List<List<T>>> {
   filtered
 }
 
-// Does that for just these places in just this band of rows.
+// Narrow rows share the table, since a step costs more to start than to take on a few columns.
+fn rows_per_band(positions: Size, places: Size) -> Size {
+  claim 1 <= result <= strip_width
+  claim if result > 1 {
+    result * places <= strip_width and positions * (result * places) <= shared_items
+  }
+
+  shared_width = min(strip_width, shared_items / max(positions, 1))
+  max(shared_width / max(places, 1), 1)
+}
+
+// Does what `run` does, for just these places in just this band of rows.
 fn PictureFilter.run_band(
   self,
   band: Span,
@@ -143,6 +158,10 @@ fn PictureFilter.run_band(
   require table.size == @window.size
   require band.size() <= 1 or band.size() * places.size() <= strip_width
   claim before columns.apply(taken, _, wide) { taken == @steps and wide <= strip_width }
+  claim before columns.apply<T>(_, given, wide) {
+    given.size == @window.size and wide <= band.size() * places.size()
+  }
+
   claim result.size == @ranks.size
   claim every index, rank in @ranks {
     @is_right(result[index], rank, band.from, band.to, places.from, places.to)

@@ -85,6 +85,10 @@ proof fn kept_is_rectangle<T: Plain>(
 
   claim kept_rows(height, width, window, edge)
     == range_list(rows.from, if is_empty { rows.from } else { rows.to })
+  claim if rows.from < rows.to {
+    windows.kept_width(height, width, window, edge) == places.to - places.from
+  }
+
   claim kept_count(height, width, window, edge) == (rows.to - rows.from) * (places.to - places.from)
 
   prove every row in 0..height {
