@@ -6,8 +6,14 @@ import ../schedules
 fn filter<T: Ordered + Plain>(way: Str, picture: [List<T>], side: Size, rank: Int) {
   schedule = schedules.selecting(side * side, [rank])
   square = schedules.centered_rectangle(side, side)
+
+  // With the other edge rules, this has as many places as are inside the whole picture.
+  cropped = picture[side - 1..].map(row => copy row[side - 1..])
   found = match way {
     "by hand" => by_hand(schedule, picture, side, rank)
+    "nearest" => schedule.filter_picture(cropped, square, :nearest, rank)
+    "mirror" => schedule.filter_picture(cropped, square, :mirror, rank)
+    "fill" => schedule.filter_picture(cropped, square, :fill(picture[0][0]), rank)
     else => schedule.filter_picture(picture, square, :inside, rank)
   }
 

@@ -1,6 +1,8 @@
 #!/usr/bin/env python3
 """Checks the time and memory of an optimized filter with a large window, beside a table by hand."""
 import os
+import re
+import shutil
 import subprocess
 import sys
 import tempfile
@@ -15,6 +17,10 @@ FULL_SIZE = [
     ("Ints", 100, 2000, 51, 0),
     ("F64s", 640, 480, 101, 0),
 ]
+
+# Each place's window reaches past an edge here, and each row of the table has few items.
+NARROW = [("bytes", 36, 2000, 21, 0), ("bytes", 100, 500, 51, 2600), ("Ints", 116, 250, 101, 0)]
+EDGES = ["inside", "nearest", "mirror", "fill"]
 
 FEW_MEGABYTES = 4
 
@@ -46,10 +52,32 @@ def full_size_faults(case):
         yield f"{case} peaked at {peak:.0f} MB, and by hand at {hand_peak:.0f} MB"
 
 
+def instructions(way, case):
+    profile = PROBE.with_name("profile")
+    done = subprocess.run(
+        ["valgrind", "--tool=callgrind", f"--callgrind-out-file={profile}", PROBE, way]
+        + [str(part) for part in case],
+        capture_output=True, text=True, timeout=120, check=True,
+    )
+    return int(re.search(r"Collected : (\d+)", done.stderr)[1])
+
+
+def narrow_faults(case):
+    by_hand = instructions("by hand", case)
+    for edge in EDGES:
+        ratio = instructions(edge, case) / by_hand
+        if ratio > MAX_RATIO:
+            yield f"{case} with {edge} took {ratio:.1f} times the instructions of a table by hand"
+
+
 with tempfile.TemporaryDirectory() as temporary:
     PROBE = Path(temporary) / "probe"
     subprocess.run(["stet", "build", "probe/windows.stet", "-o", PROBE], check=True)
     faults = [fault for case in FULL_SIZE for fault in full_size_faults(case)]
+    if shutil.which("valgrind"):
+        faults += [fault for case in NARROW for fault in narrow_faults(case)]
+    elif not faults:
+        Path(os.environ["SKIP_FILE"]).write_text("narrow pictures need valgrind, and the rest passed")
 
 if faults:
     sys.exit("\n".join(faults))
