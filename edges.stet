@@ -52,8 +52,8 @@ pub fn index_read<T: Plain>(place: Size, offset: Int, size: Size, edge: Edge<T>)
   }
 }
 
-// Appends the item that's at this offset from each of the places from..to. An empty line is all
-// fill, like a row that's outside a picture.
+// Appends the item that's at this offset from each of the places from..to, which may go on past the
+// line's end. An empty line is all fill, like a row that's outside a picture.
 pub fn append_shifted<T: Plain>(
   line: [T],
   offset: Int,
@@ -62,7 +62,7 @@ pub fn append_shifted<T: Plain>(
   edge: Edge<T>,
   edit out: List<T>,
 ) {
-  require from <= to, (line.size > 0 and to <= line.size) or edge is :fill(_)
+  require from <= to, from < line.size or edge is :fill(_)
   claim out.size == old out.size + to - from
   claim identical(out[..old out.size], old out)
   claim every i in old out.size..out.size {
@@ -126,7 +126,7 @@ fn append_copies<T: Plain>(item: T, count: Size, edit out: List<T>) {
 // A mirrored line runs forward and backward in turn. Each run is copied whole, so a far offset
 // costs little more than a near one.
 fn append_mirrored<T: Plain>(line: [T], offset: Int, from: Size, to: Size, edit out: List<T>) {
-  require from <= to <= line.size, line.size > 0
+  require from <= to, from < line.size
   claim out.size == old out.size + to - from
   claim identical(out[..old out.size], old out)
   claim every i in old out.size..out.size {

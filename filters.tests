@@ -338,7 +338,41 @@ test "nor where one band of a narrow picture's rows meets the next" {
 
 // With 400 positions, the table has room for about 327 columns.
 test "nor where a large window leaves room for fewer rows in a band" {
-  (height, width) = each((45, 21), (4, 163), (3, 164), (2, 330))
+  (height, width) = each((45, 21), (4, 162), (3, 163), (2, 330))
   least = Schedule.of(:sort(400), List.filled_by(399, i => Step { low: 0, high: i + 1 }))
   expect_plain_results(least, random_picture(height, width, 4), centered_rectangle(20, 20), [0])
+}
+
+type RunSize = Int where 1 <= it <= 10
+
+// With no steps, each rank gives the items at one offset.
+fn expect_plain_windows(picture: [List<F64>], window: [Offset]) {
+  ranks = List.filled_by(window.size, rank => rank)
+  expect_plain_results(Schedule.of(:sort(window.size), []), picture, window, ranks)
+}
+
+test "offsets that lie side by side give what the plain version does" (
+  runs: [(Near, Reach, RunSize); 2],
+  height: Side,
+  narrow_width: Side,
+  is_wide: Bool,
+  seed: u8,
+) {
+  var window = List<Offset>()
+  for (down, reach, size) in runs {
+    for i in 0..size { window.push(Offset { down, right: reach.offset() +% i }) }
+  }
+
+  width = if is_wide { narrow_width + 12 } else { narrow_width }
+  expect_plain_windows(random_picture(height / 2, width, seed), window)
+}
+
+test "and so do they at the greatest Int, which the least doesn't follow" {
+  first = Int.max_value() - each(3, 7, 15)
+  window = List.filled_by(16, i => Offset { down: 1, right: first +% i })
+  expect_plain_windows(random_picture(3, each(1, 6), 5), window)
+}
+
+test "and where one strip meets the next" {
+  expect_plain_windows(random_picture(1, sliding.strip_width + 9, 6), centered_rectangle(1, 7))
 }

@@ -18,6 +18,9 @@ pub const strip_width = 2048
 // processor's cache. A limit in bytes would be better, but a package can't ask for an item's size.
 const shared_items = 1 << 17
 
+// With this many offsets side by side, it pays to copy their items together first.
+const long_run = 7
+
 pub data SignalFilter<T: Ordered + Plain> {
   steps: [Step],
   signal: [T],
@@ -143,8 +146,9 @@ fn rows_per_band(positions: Size, places: Size) -> Size {
     result * places <= strip_width and positions * (result * places) <= shared_items
   }
 
+  // Each row counts one more place, which leaves room for the wider tile in `copy_run`.
   shared_width = min(strip_width, shared_items / max(positions, 1))
-  max(shared_width / max(places, 1), 1)
+  max(shared_width / (places + 1), 1)
 }
 
 // Does what `run` does, for just these places in just this band of rows.
@@ -154,7 +158,7 @@ fn PictureFilter.run_band(
   places: Span,
   edit table: [List<T>],
 ) -> List<List<List<T>>> {
-  require band.to <= @picture.size, band.size() <= strip_width, places.to <= @width
+  require band.from < band.to <= @picture.size, band.size() <= strip_width, places.to <= @width
   require table.size == @window.size
   require band.size() <= 1 or band.size() * places.size() <= strip_width
   claim before columns.apply(taken, _, wide) { taken == @steps and wide <= strip_width }
@@ -182,15 +186,7 @@ fn PictureFilter.run_band(
     }
 
     strip = Span { from, to: min(from + strip_width, places.to) }
-    for position, offset in @window {
-      invariant table[..position].all(tile => tile.size == band.size() * strip.size())
-      invariant every done in 0..position {
-        @is_tile(table[done], @window[done], band.from, band.to, strip)
-      }
-
-      @copy_tile(offset, band, strip, edit table[position])
-    }
-
+    @copy_tiles(band, strip, edit table)
     spec given = table
     columns.apply(@steps, edit table, band.size() * strip.size())
     for index, rank in @ranks {
@@ -211,9 +207,102 @@ fn PictureFilter.run_band(
 }
 
 // A tile is a strip of places in each of a band's rows, which lie end to end in a row of the table.
-// This replaces one with the items that are at this offset from its places.
+// This fills the table with a tile for each of the window's offsets.
+fn PictureFilter.copy_tiles(self, band: Span, strip: Span, edit table: [List<T>]) {
+  require band.from < band.to <= @picture.size, strip.from < strip.to <= @width
+  require band.size() <= strip_width, table.size == @window.size
+  claim table.all(tile => tile.size == band.size() * strip.size())
+  claim every position, offset in @window {
+    @is_tile(table[position], offset, band.from, band.to, strip)
+  }
+
+  var from = 0
+  while from < @window.size {
+    invariant 0 <= from <= @window.size
+    invariant table[..from].all(tile => tile.size == band.size() * strip.size())
+    invariant every done in 0..from {
+      @is_tile(table[done], @window[done], band.from, band.to, strip)
+    }
+
+    count = run_size(@window[from..])
+    if count >= long_run {
+      @copy_run(@window[from..from + count], band, strip, edit table[from..from + count])
+      from += count
+    } else {
+      @copy_tile(@window[from], band, strip, edit table[from])
+      from += 1
+    }
+  }
+}
+
+// Returns how many of these offsets, from the first, lie side by side from left to right.
+fn run_size(offsets: [Offset]) -> Size {
+  require offsets.size > 0
+  claim 1 <= result <= offsets.size
+  claim is_side_by_side(offsets[..result])
+
+  first = offsets[0]
+  for i in 1..offsets.size {
+    if offsets[i].down != first.down or first.right.checked_add(i) != offsets[i].right { return i }
+  }
+
+  offsets.size
+}
+
+// Copies the tiles of offsets that lie side by side. They overlap, so they're all cut from one
+// wider tile, and the edge rule is only followed once.
+fn PictureFilter.copy_run(self, run: [Offset], band: Span, strip: Span, edit tiles: [List<T>]) {
+  require band.from < band.to <= @picture.size, strip.from < strip.to <= @width
+  require band.size() <= strip_width, 0 < run.size == tiles.size
+  claim tiles.all(tile => tile.size == band.size() * strip.size())
+  claim if is_side_by_side(run) {
+    every i, offset in run { @is_tile(tiles[i], offset, band.from, band.to, strip) }
+  }
+
+  wide = Span { from: strip.from, to: strip.to + run.size - 1 }
+  var whole = List<T>()
+  whole.reserve_exact(band.size() * wide.size())
+  @copy_tile(run[0], band, wide, edit whole)
+  for i in 0..run.size {
+    invariant tiles[..i].all(tile => tile.size == band.size() * strip.size())
+    invariant if is_side_by_side(run) {
+      every done in 0..i { @is_tile(tiles[done], run[done], band.from, band.to, strip) }
+    }
+
+    cut_tile(whole, band.size(), wide.size(), i, strip.size(), edit tiles[i])
+    proof if is_side_by_side(run) {
+      cut_is_tile(self, whole, run[0], tiles[i], run[i], band, wide, strip)
+    }
+  }
+}
+
+// Replaces a tile with `width` items from each row of a wider one, after skipping some.
+fn cut_tile<T: Plain>(
+  whole: [T],
+  height: Size,
+  whole_width: Size,
+  skipped: Size,
+  width: Size,
+  edit tile: List<T>,
+) {
+  require whole.size == height * whole_width, 0 < width, skipped + width <= whole_width
+  claim tile.size == height * width
+  claim is_cut(tile, whole, whole_width, skipped, width)
+
+  tile.clear()
+  for row in 0..height {
+    invariant tile.size == row * width
+    invariant is_cut(tile, whole, whole_width, skipped, width)
+
+    start = row * whole_width + skipped
+    tile.extend(whole[start..start + width])
+  }
+}
+
+// Replaces a tile with the items that are at this offset from its places. The strip may go on past
+// the picture's right edge.
 fn PictureFilter.copy_tile(self, offset: Offset, band: Span, strip: Span, edit tile: List<T>) {
-  require band.to <= @picture.size, strip.from < strip.to <= @width
+  require band.to <= @picture.size, strip.from < strip.to, strip.from < @width
   claim tile.size == band.size() * strip.size()
   claim @is_tile(tile, offset, band.from, band.to, strip)
 

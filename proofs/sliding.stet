@@ -166,6 +166,56 @@ proof fn index_in_tile(row: Int, place: Int, width: Int) {
   claim (row * width + place) / width == row and (row * width + place) % width == place
 }
 
+// Whether each offset is just to the right of the one before it.
+spec fn is_side_by_side(offsets: [Offset]) -> Bool {
+  every i, offset in offsets {
+    offset.down == offsets[0].down and offset.right == offsets[0].right + i
+  }
+}
+
+// Whether each row of a tile is `width` items of that row of a wider one, after skipping some.
+spec fn is_cut<T: Plain>(
+  tile: [T],
+  whole: [T],
+  whole_width: Int,
+  skipped: Int,
+  width: Int,
+) -> Bool {
+  width > 0 and every i in 0..tile.size {
+    at = i / width * whole_width + skipped + i % width
+    0 <= at < whole.size and identical(tile[i], whole[at])
+  }
+}
+
+// What's cut from further right in a wider tile is the tile of an offset that much further right.
+proof fn cut_is_tile<T: Ordered + Plain>(
+  filter: PictureFilter<T>,
+  whole: [T],
+  first: Offset,
+  tile: [T],
+  offset: Offset,
+  band: Span,
+  wide: Span,
+  strip: Span,
+) {
+  spec width = strip.to - strip.from
+  spec whole_width = wide.to - wide.from
+  spec skipped = offset.right - first.right
+
+  require offset.down == first.down, wide.from == strip.from, 0 <= skipped <= whole_width - width
+  require filter.is_tile(whole, first, band.from, band.to, wide)
+  require tile.size == (band.to - band.from) * width
+  require is_cut(tile, whole, whole_width, skipped, width)
+
+  claim filter.is_tile(tile, offset, band.from, band.to, strip)
+
+  prove every i in 0..tile.size {
+    filter.is_found_at(tile[i], offset, band.from + i / width, strip.from + i % width)
+  } by {
+    index_in_tile(i / width, skipped + i % width, whole_width)
+  }
+}
+
 // A band's rows are still right when they've been given this rank's tile of the table.
 proof fn tile_is_right<T: Ordered + Plain>(
   filter: PictureFilter<T>,
