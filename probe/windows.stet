@@ -1,16 +1,18 @@
 // Filters a random picture by one rank of a square, for test/large_windows.py to measure.
 import random
 import ../bench/filters { by_hand }
-import ../schedules
+import ../schedules { Offset }
 
 fn filter<T: Ordered + Plain>(way: Str, picture: [List<T>], side: Size, rank: Int) {
   schedule = schedules.selecting(side * side, [rank])
   square = schedules.centered_rectangle(side, side)
+  by_columns = square.map(offset => Offset { down: offset.right, right: offset.down })
 
   // With the other edge rules, this has as many places as are inside the whole picture.
   cropped = picture[side - 1..].map(row => copy row[side - 1..])
   found = match way {
     "by hand" => by_hand(schedule, picture, side, rank)
+    "by columns" => schedule.filter_picture(picture, by_columns, :inside, rank)
     "nearest" => schedule.filter_picture(cropped, square, :nearest, rank)
     "mirror" => schedule.filter_picture(cropped, square, :mirror, rank)
     "fill" => schedule.filter_picture(cropped, square, :fill(picture[0][0]), rank)

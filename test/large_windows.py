@@ -18,9 +18,11 @@ FULL_SIZE = [
     ("F64s", 640, 480, 101, 0),
 ]
 
-# Each place's window reaches past an edge here, and each row of the table has few items.
+# Each row of the table has few items here, and most windows can reach past an edge.
 NARROW = [("bytes", 36, 2000, 21, 0), ("bytes", 100, 500, 51, 2600), ("Ints", 116, 250, 101, 0)]
-EDGES = ["inside", "nearest", "mirror", "fill"]
+
+# The last lists the square column by column, so that no offset lies just right of the one before.
+WAYS = ["inside", "nearest", "mirror", "fill", "by columns"]
 
 FEW_MEGABYTES = 4
 
@@ -64,10 +66,10 @@ def instructions(way, case):
 
 def narrow_faults(case):
     by_hand = instructions("by hand", case)
-    for edge in EDGES:
-        ratio = instructions(edge, case) / by_hand
+    for way in WAYS:
+        ratio = instructions(way, case) / by_hand
         if ratio > MAX_RATIO:
-            yield f"{case} with {edge} took {ratio:.1f} times the instructions of a table by hand"
+            yield f"{case}, {way}, took {ratio:.1f} times the instructions of a table by hand"
 
 
 with tempfile.TemporaryDirectory() as temporary:
