@@ -301,7 +301,30 @@ fn cut_tile<T: Plain>(
 
 // Replaces a tile with the items that are at this offset from its places. The strip may go on past
 // the picture's right edge.
-fn PictureFilter.copy_tile(self, offset: Offset, band: Span, strip: Span, edit tile: List<T>) {
+inline fn PictureFilter.copy_tile(
+  self,
+  offset: Offset,
+  band: Span,
+  strip: Span,
+  edit tile: List<T>,
+) {
+  require band.to <= @picture.size, strip.from < strip.to, strip.from < @width
+  claim tile.size == band.size() * strip.size()
+  claim @is_tile(tile, offset, band.from, band.to, strip)
+
+  reaches_outside = not (-band.from <= offset.down <= @picture.size - band.to)
+    or not (-strip.from <= offset.right <= @width - strip.to)
+  if reaches_outside { return @copy_edge_tile(offset, band, strip, edit tile) }
+
+  tile.clear()
+  for row in band.from..band.to {
+    tile.extend(@picture[row + offset.down][strip.from + offset.right..strip.to + offset.right])
+  }
+}
+
+// Does that by the edge rule. This would do for any tile, but costs more to start than a small one
+// does to copy.
+fn PictureFilter.copy_edge_tile(self, offset: Offset, band: Span, strip: Span, edit tile: List<T>) {
   require band.to <= @picture.size, strip.from < strip.to, strip.from < @width
   claim tile.size == band.size() * strip.size()
   claim @is_tile(tile, offset, band.from, band.to, strip)
