@@ -22,8 +22,13 @@ fn medians<T: Ordered + Plain>(signal: [T]) -> List<T> {
   // The first row's windows are the columns. The other rows' windows reach past an edge.
   below = List.filled_by(9, down => Offset { down, right: 0 })
   later = List.filled_by(9, row => row * width)
+
+  // Here they're the windows of the first column, whose offsets lie side by side.
+  turned = List.filled_by(width, column => picture.map(row => row[column]))
+  beside = List.filled_by(9, right => Offset { down: 0, right })
   for edge in [Edge<T>.nearest, :mirror, :fill(signal[0]), :inside] {
     found.extend(median.filter_picture(picture, below, edge, 4)[0])
+    found.extend(median.filter_picture(turned, beside, edge, 4).map(row => row[0]))
     found.extend(median.filter_signal(signal, later, edge, 4)[..width])
   }
 

@@ -41,9 +41,9 @@ def count_instructions(folder, name, signal):
     if run.returncode != 0:
         sys.exit(f"the probe failed on {name}:\n{run.stderr}")
 
-    # There are four types of item. Each is applied in two ways, and filtered in eight.
+    # There are four types of item. Each is applied in two ways, and filtered in twelve.
     medians = bytes(statistics.median(signal[column::WIDTH]) for column in range(WIDTH))
-    if (folder / "medians").read_bytes() != medians * 4 * (2 + 8):
+    if (folder / "medians").read_bytes() != medians * 4 * (2 + 12):
         sys.exit(f"the medians are wrong on {name}")
 
     return int(re.search(r"Collected : (\d+)", run.stderr)[1])
