@@ -469,6 +469,22 @@ test "tries find a mistake that needs a lone one" {
   expect found.input == [u8(1)] + List.filled(99, u8(0)) and found.position == 99
 }
 
+test "tries go on drawing new inputs after the first 262,144" {
+  steps = List.filled_by(498, i => Step { low: 0, high: i + 1 })
+  least = Schedule.of(:sort(500), steps).trimmed([0])
+  expect least.check(tries: 300_000) fails TooLarge { max_work: default_max_work }
+  found = refuted(least, 500_000)
+  expect found.input == List.filled(499, u8(1)) + [0] and found.position == 0
+}
+
+test "a million tries miss a real slip in the median of 49" {
+  damaged = without_step(selecting(49, [24]), 271).trimmed([24])
+  expect damaged.check(tries: 1_000_000) fails TooLarge { max_work: default_max_work }
+
+  input = "1111111110101111111011010000001100000001000001001".bytes.map(digit => digit - '0')
+  expect applied(damaged, input)[24] == 0 and input.sorted()[24] == 1
+}
+
 test "tries expose a long merge that lacks its last round, with runs that are in order" {
   grouped = merging(5000, 5000).rounds()
   steps = grouped[..grouped.size - 1].flat_map(round => copy round)
