@@ -41,6 +41,18 @@ PAIR_ANSWERS = """[(2, [0, 0]), (1, [2, 1]), (1, [2, 1]), (0, [NaN, 0])]
 [[(1, [2, 1, 0]), (0, [1, 0, 0])]]
 """
 
+# A claim of the importer's own needs the package's claims to be proved for its type of item.
+CLAIMED = """import local/schedules
+
+fn smoothed(signal: [(Int, [F64; 2])]) -> List<(Int, [F64; 2])> {
+  claim if succeeds { result.size == signal.size }
+
+  schedules.selecting(3, [1]).filter_signal(signal, schedules.centered_run(3), :nearest, 1)
+}
+
+fn main() { Console.print("{smoothed([(1, [2.0, 1.0])])}") }
+"""
+
 # These have each kind of part that an item can have, and each way of combining parts.
 TYPES = [
     "Sample",
@@ -107,5 +119,6 @@ def expect_release(source, answers):
 
 
 expect_release(PAIRS, PAIR_ANSWERS)
+expect_release(CLAIMED, "[(1, [2, 1])]\n")
 expect_release(*program_for(TYPES))
 expect_release(*program_for(TYPES[:2], "must not panic"))
