@@ -1,7 +1,7 @@
 // Applies steps to many inputs at once, which are the columns of a table.
 //
 // Nothing here has a `proved require`. An importer's release would have to prove it from the claims
-// about order, and Stet can't prove those for every type of item.
+// about order, which Stet may not manage for its type of item.
 
 part proofs/columns
 

@@ -91,6 +91,28 @@ pub fn select_pair(given: [(Int, F64)], rank: Int) -> (Int, F64) {
   select_item(given, rank)
 }
 
+// The order that all the claims use is `<`, except that NaNs tie, and come after everything else.
+pub proof fn nans_go_last(
+  wide: [F64; 2],
+  narrow: [F32; 2],
+  pairs: [(Int, F64); 2],
+  ints: [Int; 2],
+  bytes: [u8; 2],
+  texts: [Text; 2],
+) {
+  claim is_less_with_nans_last(wide, item => item.is_nan())
+  claim is_less_with_nans_last(narrow, item => item.is_nan())
+  claim is_less_with_nans_last(pairs, item => item.1.is_nan())
+  claim is_less_with_nans_last(ints, _ => false)
+  claim is_less_with_nans_last(bytes, _ => false)
+  claim is_less_with_nans_last(texts, _ => false)
+}
+
+spec fn is_less_with_nans_last<T: Ordered>(items: [T; 2], has_nan: fn(T) -> Bool) -> Bool {
+  (a, b) = (items[0], items[1])
+  is_less(a, b) == (not has_nan(a) and (has_nan(b) or a < b))
+}
+
 spec fn floats_tie<T: Float + Ordered>(a: T, b: T) -> Bool { a == b or (a.is_nan() and b.is_nan()) }
 
 // Whether a run's numbers are in order, and any NaNs follow them.

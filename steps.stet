@@ -37,7 +37,9 @@ pub spec fn is_less<T: Exact + Ordered>(a: T, b: T) -> Bool {
   if has_nan(a) or has_nan(b) { not has_nan(a) } else { a < b }
 }
 
-spec fn has_nan<T: Exact + Ordered>(item: T) -> Bool { item != item }
+// `item != item` means the same, but Stet can't relate that to code for a tuple that holds an array
+// of floats. `nans_go_last`, in proved.stet, checks this against `is_nan`.
+spec fn has_nan<T: Exact + Ordered>(item: T) -> Bool { not (item <= item) }
 
 // Whether a step compares two different positions of a list of this length.
 pub spec fn fits(step: Step, length: Int) -> Bool {
