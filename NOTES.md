@@ -1,7 +1,8 @@
 # Notes
 
 ## Open questions about the spec
-- What should a check answer when a schedule is over the limit and gets every try right? The ticket doesn't say. A pass would break rule 7, since the schedule may be wrong on an input that wasn't drawn. So it fails with `TooLarge`, as it does with no tries. A failure of its own would say more, but would change what existing callers have to catch.
+- Is a limit on a filter's items close enough to "a few megabytes"? A package can't ask for an item's size, so a narrow picture's rows share a table of up to 131,072 items. That's over 4 MB if an item is over 32 bytes. A lower limit would slow narrow pictures of numbers.
+- Does "twice as long as by hand" hold a mirror or other edge to the time of a table that has no edges to find? If so, two cases on narrow pictures miss it, and README.md gives them.
 
 ## Rules that must always hold
 1. A schedule that the package builds gives every output that I ask for the item that the standard sort would put there, or one that ties with it, even with NaNs among my items. For a merge, that's when my runs are in order. For `apply_with`, the order is mine.
@@ -16,6 +17,7 @@
 10. The same schedule, limit and number of tries give the same answer on every run.
 
 ## Other rules
+- A program can be released with any type of item that the calls accept.
 - Items or a table of the wrong shape are refused, and left as they were.
 - A step has to name two different positions that its job has. `low` may be the later one.
 - Wanted outputs may be listed in any order, more than once or not at all. One that's out of range is refused, and so is one that an earlier trim gave up.
@@ -28,7 +30,7 @@
 - A merge is checked only on runs that are in order.
 - Trimming removes just the steps that no chain of later steps links to a wanted output. A linked step stays even if the output would be the same without it.
 - A "small" schedule is one whose check is no more work than a sort of 32 items, unless the caller changes the limit. A small one is checked in full, whatever the number of tries.
-- A larger one is tried on as many drawn inputs as the caller asks for, which is none by default or for a negative number. The tries don't count against the limit. The check fails with the first input that comes out wrong, or else with `TooLarge`.
+- A larger one is tried on as many drawn inputs as the caller asks for, which is none by default or for a negative number. The tries don't count against the limit. The check fails with the first input that comes out wrong. If none does, it never passes, and fails with the same `TooLarge` and text as with no tries.
 - For a sort or a selection, every count of ones is about equally likely to be drawn, and so is every placing of them. For a merge, every count of ones in each run is. An input may come up more than once.
 - The inputs that are drawn depend only on the job, and need no seed or permission. So more tries never change a counterexample that fewer found.
 - A million tries on a median of 49 take a few seconds at most, and memory doesn't grow with the tries.
