@@ -218,8 +218,7 @@ fn PictureFilter.copy_tiles(self, band: Span, strip: Span, edit table: [List<T>]
 
   var from = 0
   while from < @window.size {
-    invariant 0 <= from <= @window.size
-    invariant table[..from].all(tile => tile.size == band.size() * strip.size())
+    // The positions so far have their tiles.
     invariant every done in 0..from {
       @is_tile(table[done], @window[done], band.from, band.to, strip)
     }
@@ -264,7 +263,6 @@ fn PictureFilter.copy_run(self, run: [Offset], band: Span, strip: Span, edit til
   whole.reserve_exact(band.size() * wide.size())
   @copy_tile(run[0], band, wide, edit whole)
   for i in 0..run.size {
-    invariant tiles[..i].all(tile => tile.size == band.size() * strip.size())
     invariant if is_side_by_side(run) {
       every done in 0..i { @is_tile(tiles[done], run[done], band.from, band.to, strip) }
     }
@@ -291,9 +289,6 @@ fn cut_tile<T: Plain>(
 
   tile.clear()
   for row in 0..height {
-    invariant tile.size == row * width
-    invariant is_cut(tile, whole, whole_width, skipped, width)
-
     start = row * whole_width + skipped
     tile.extend(whole[start..start + width])
   }

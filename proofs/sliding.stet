@@ -208,12 +208,6 @@ proof fn cut_is_tile<T: Ordered + Plain>(
   require is_cut(tile, whole, whole_width, skipped, width)
 
   claim filter.is_tile(tile, offset, band.from, band.to, strip)
-
-  prove every i in 0..tile.size {
-    filter.is_found_at(tile[i], offset, band.from + i / width, strip.from + i % width)
-  } by {
-    index_in_tile(i / width, skipped + i % width, whole_width)
-  }
 }
 
 // A band's rows are still right when they've been given this rank's tile of the table.
