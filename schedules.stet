@@ -8,7 +8,6 @@ must terminate
 
 part filters, proofs/schedules
 
-import cost
 import ./batcher
 import ./bits { cut, is_right_at, is_zero_one, sorted_run_is_split, zero_one_principle, zeros }
 import ./columns { column, has_width, width_of }
@@ -95,12 +94,12 @@ pub fn selecting(length: Size, ranks: [Int]) -> Schedule fails NotAnOutput {
     result.job == :sort(length) and result.has_outputs(ranks) and result.is_right()
   }
 
-  // A refusal names the first rank that's out of range, and costs no more at a greater length.
+  // A refusal names the first rank that's out of range, and comes before anything is built.
   claim if fails NotAnOutput(refused) {
     ranks.first_where(rank => not (0 <= rank < length)) == refused.position
   }
 
-  claim if fails { cost.steps() <= ranks.size }
+  claim if fails { sorting never called and Schedule.untrimmed never called }
 
   // It's the sort or its mirror image, whichever keeps fewer steps when it's trimmed.
   spec wanted = trim.marked(ranks, length)
