@@ -146,6 +146,20 @@ test "a window may be a plus shape" {
   expect picture_medians(picture_p, plus, :nearest) == [[1, 3, 7, 7], [5, 9, 4, 7], [5, 6, 10, 10]]
 }
 
+test "a window may be a diagonal" {
+  picture = List.filled_by(7, row => List.filled_by(8, column => 10 * row + column))
+  diagonal = List.filled_by(7, i => Offset { down: i, right: i })
+  expect picture_medians(picture, diagonal, :inside) == [[33, 34]]
+}
+
+test "a window may be listed from right to left" {
+  picture: List<List<Int>> = [[1, 2, 3, 4, 5]]
+  leftward = List.filled_by(7, i => Offset { down: 0, right: 3 - i })
+  no_steps = Schedule.of(:sort(7), [])
+  expect no_steps.filter_picture(picture, leftward, :mirror, 0) == [[4, 5, 4, 3, 2]]
+  expect no_steps.filter_picture(picture, leftward, :mirror, 6) == [[4, 3, 2, 1, 2]]
+}
+
 test "inside drops each row that has no place left" {
   expect picture_medians(picture_p, centered_rectangle(1, 3), :inside) == [[2, 7], [8, 4], [6, 10]]
   expect picture_medians(picture_p, centered_rectangle(3, 1), :inside) == [[5, 9, 6, 7]]

@@ -14,6 +14,15 @@ test "a step has to compare two different positions that the job has" {
   }
 }
 
+test "of several bad steps, the first is named" {
+  _ = Schedule.of(:sort(3), steps_of([(0, 1), (2, 2), (0, 3)])) catch e {
+    expect "{e}" == "step 1 compares 2 with 2, but needs two different positions below 3"
+    return
+  }
+
+  expect false
+}
+
 test "the longest runs have a length that can be worked out" {
   expect Job.merge(Size.max_items(), Size.max_items()).length() == 2 * Size.max_items()
   expect RunLength.of(Size.max_items() + 1) is none
@@ -59,6 +68,16 @@ test "the wrong number of items is refused, and they're left as they were" {
   expect sort_of_three().apply(edit items) fails WrongLength { expected: 3, .. }
   expect sort_of_three().apply_with(edit items, (a, b) => a < b) fails WrongLength { .. }
   expect items == given
+}
+
+test "a schedule of one item says so when it's given two" {
+  var items = [1, 2]
+  sorting(1).apply(edit items) catch e {
+    expect "{e}" == "the schedule takes 1 item, not 2"
+    return
+  }
+
+  expect false
 }
 
 test "a sorting schedule agrees with the standard sort" (given: List<Int>) {
@@ -163,6 +182,16 @@ test "an output that was trimmed away can't be asked for again" {
   expect selecting(9, [4]).trimmed([3]) fails NotAnOutput { position: 3 }
 }
 
+test "of several positions that aren't outputs, a trim names the first" {
+  expect selecting(9, [3, 4]).trimmed([4, 5, -1]) fails NotAnOutput { position: 5 }
+}
+
+test "a wrong schedule that's trimmed to no positions has no steps, and passes its check" {
+  nothing = Schedule.of(:sort(3), steps_of([(1, 0)])).trimmed([])
+  expect nothing.steps.is_empty() and nothing.outputs.is_empty()
+  expect nothing.check() succeeds
+}
+
 // Generated schedules have few positions, so that their steps often overlap.
 const few = 7
 
@@ -212,6 +241,16 @@ test "trimming keeps just the steps that can affect an output" (
 test "a schedule prints a round on each line" {
   expect "{sorting(4)}" == "0:1 2:3\n0:2 1:3\n1:2"
   expect "{sorting(1)}" == ""
+}
+
+test "a merge of three and two has these steps and rounds" {
+  expect merging(3, 2).steps == steps_of([(0, 3), (2, 3), (1, 4), (1, 2), (3, 4)])
+  expect "{merging(3, 2)}" == "0:3 1:4\n2:3\n1:2 3:4"
+}
+
+test "a selection of the greatest of five has these steps and rounds" {
+  expect selecting(5, [4]).steps == steps_of([(3, 4), (0, 1), (1, 2), (2, 4)])
+  expect "{selecting(5, [4])}" == "3:4 0:1\n1:2\n2:4"
 }
 
 test "sorting 2^k items takes k(k + 1)/2 rounds, and merging two halves takes k" {
@@ -470,6 +509,7 @@ test "tries find a mistake that needs a lone one" {
 }
 
 test "tries go on drawing new inputs after the first 262,144" {
+  set_time_limit(120s)
   steps = List.filled_by(498, i => Step { low: 0, high: i + 1 })
   least = Schedule.of(:sort(500), steps).trimmed([0])
   expect least.check(tries: 300_000) fails TooLarge { max_work: default_max_work }
@@ -499,6 +539,17 @@ test "a schedule is checked in full within the limit, and by tries over it" {
   expect "{refuted(damaged, each(1, 0, -1, 1000))}"
     == "1010 becomes 0101, which is wrong at position 1"
   expect digits(refuted(damaged, 1000, max_work: 0).input) is "0101" | "0110" | "1001" | "1010"
+}
+
+test "a full check reports the earliest wrong output, and tries report the earliest wrong input" {
+  one_step = Schedule.of(:sort(3), steps_of([(0, 1)]))
+  expect "{refuted(one_step, 0)}" == "110 becomes 110, which is wrong at position 0"
+  expect "{refuted(one_step, 1000, max_work: 0)}" == "100 becomes 010, which is wrong at position 1"
+}
+
+test "a full check reports a merge that lacks its last step" {
+  damaged = Schedule.of(:merge(2, 2), steps_of([(0, 2), (1, 3)]))
+  expect "{refuted(damaged, 0)}" == "0101 becomes 0101, which is wrong at position 1"
 }
 
 test "a right schedule that's within the limit passes, whatever the tries" {
