@@ -14,6 +14,7 @@ import ./columns { column, has_width, width_of }
 import ./draws { drawn_input }
 import ./edges
 import ./mirror
+import ./mistakes
 import ./orders { has_rank_by, is_in_order_by }
 import ./rounds
 import ./sliding
@@ -23,7 +24,6 @@ import ./steps {
 }
 import ./trim
 import ./windows { is_filtered_picture, is_filtered_signal }
-import ./zero_one
 
 pub type Step = steps.Step
 
@@ -387,27 +387,27 @@ pub fn Schedule.check(self, max_work: Int = default_max_work, tries: Int = 0)
   claim (fails TooLarge) == (is_too_large and @passes_draws(tries))
 
   // The tries play no part within the limit. Over it, nothing passes, and the first mistake counts.
-  claim if is_too_large { fails } else { zero_one.find_drawn_mistake never called }
+  claim if is_too_large { fails } else { mistakes.find_drawn_mistake never called }
   claim if is_too_large and fails Counterexample(found) { @is_first_wrong_draw(found.input, tries) }
 
   // Work is only a fair measure of time if every job shares each pass over the steps among many
   // inputs. A pass has room for 64, and all but the smallest jobs use at least half of that.
   claim if not is_too_large {
-    zero_one.apply_to_lanes.calls.size <= max(@job.input_count() / 32, 32)
+    mistakes.apply_to_lanes.calls.size <= max(@job.input_count() / 32, 32)
   }
 
   claim if is_too_large {
-    zero_one.apply_to_lanes.calls.size <= max(tries, 0).ceil_div(64)
+    mistakes.apply_to_lanes.calls.size <= max(tries, 0).ceil_div(64)
   }
 
   proof if @job is :merge(first, second) { merge_fills_lanes(first, second) }
-  found: zero_one.Mistake? = if @work_to_check() is some(work) and work <= max_work {
+  found: mistakes.Mistake? = if @work_to_check() is some(work) and work <= max_work {
     match @job {
-      :sort(length) => zero_one.find_sorting_mistake(@steps, @outputs, length)
-      :merge(first, second) => zero_one.find_merging_mistake(@steps, @outputs, first, second)
+      :sort(length) => mistakes.find_sorting_mistake(@steps, @outputs, length)
+      :merge(first, second) => mistakes.find_merging_mistake(@steps, @outputs, first, second)
     }
   } else {
-    zero_one.find_drawn_mistake(@steps, @outputs, @job, tries) else fail TooLarge { max_work }
+    mistakes.find_drawn_mistake(@steps, @outputs, @job, tries) else fail TooLarge { max_work }
   }
 
   proof if found is none { bits_are_enough(self) }
@@ -498,7 +498,7 @@ pub spec fn Counterexample.refutes(self, schedule: Schedule) -> Bool {
 
 // Whether every output comes out right on each of the first `tries` inputs that are drawn.
 pub spec fn Schedule.passes_draws(self, tries: Int) -> Bool {
-  every index in 0..tries { zero_one.passes(@steps, @outputs, drawn_input(@job, index)) }
+  every index in 0..tries { mistakes.passes(@steps, @outputs, drawn_input(@job, index)) }
 }
 
 // Whether this input is drawn within so many tries, and all those before it come out right.

@@ -1,4 +1,4 @@
-part of zero_one
+part of mistakes
 
 spec fn in_lane(words: [u64], lane: Int) -> [u8] {
   claim result.size == words.size and is_zero_one(result)

@@ -3,7 +3,7 @@
 // Inputs are tried 64 at a time. Each position has a word, and bit k of every word, which is called
 // lane k, belongs to one input. The lesser of two bits is their AND, and the greater is their OR.
 
-part proofs/zero_one
+part proofs/mistakes
 
 import ./bits { is_right_at, is_split, is_zero_one, sorted_run_is_split, zeros }
 import ./draws { drawn_input }
@@ -49,7 +49,10 @@ pub fn find_sorting_mistake(steps: [Step], outputs: [Int], length: Size) -> Mist
     invariant passes_tails_below(steps, outputs, length, tail)
 
     batch.fill_for_sort(head, tail)
-    if batch.find_mistake(steps, outputs, edit scratch) is some(mistake) { return mistake }
+    if batch.find_first_wrong_output(steps, outputs, edit scratch) is some(mistake) {
+      return mistake
+    }
+
     proof one_more_tail(steps, outputs, batch.inputs, tail)
   }
 
@@ -84,7 +87,9 @@ pub fn find_merging_mistake(steps: [Step], outputs: [Int], first: Size, second: 
       invariant apply_to_lanes.calls.size == short_zeros * blocks + block
 
       batch.fill_for_merge(first, short_zeros, block * lanes)
-      if batch.find_mistake(steps, outputs, edit scratch) is some(mistake) { return mistake }
+      if batch.find_first_wrong_output(steps, outputs, edit scratch) is some(mistake) {
+        return mistake
+      }
     }
   }
 
@@ -92,7 +97,14 @@ pub fn find_merging_mistake(steps: [Step], outputs: [Int], first: Size, second: 
   none
 }
 
-fn Batch.find_mistake(self, steps: [Step], outputs: [Int], edit scratch: [u64]) -> Mistake? {
+// Finds the first output that's wrong in any lane, and then the first lane where it's wrong. That
+// order decides which counterexample a full check gives.
+fn Batch.find_first_wrong_output(
+  self,
+  steps: [Step],
+  outputs: [Int],
+  edit scratch: [u64],
+) -> Mistake? {
   require scratch.size == @inputs.size
   proved require @is_valid() and all_fit(steps, @inputs.size), are_positions(outputs, @inputs.size)
   claim if result is some(mistake) {
@@ -161,7 +173,7 @@ pub fn find_drawn_mistake(steps: [Step], outputs: [Int], job: Job, tries: Int) -
       batch.set_lane(lane, drawn_input(job, tried + lane))
     }
 
-    if batch.find_first_mistake(used, steps, outputs, edit scratch) is some(mistake) {
+    if batch.find_first_wrong_lane(used, steps, outputs, edit scratch) is some(mistake) {
       return mistake
     }
 
@@ -171,9 +183,9 @@ pub fn find_drawn_mistake(steps: [Step], outputs: [Int], job: Job, tries: Int) -
   none
 }
 
-// Looks only at the first `used` lanes, and prefers an earlier lane to an earlier output.
-// `find_mistake` does the reverse, which decides the counterexample that a full check gives.
-fn Batch.find_first_mistake(
+// Finds the first of the `used` lanes that has any output wrong, and then its first wrong output.
+// Tries need that order, so that more of them never change a counterexample that fewer found.
+fn Batch.find_first_wrong_lane(
   self,
   used: Size,
   steps: [Step],
