@@ -3,8 +3,8 @@
 
 part proofs/batcher
 
-import ./bits { is_split, zeros }
 import ./steps { Step, after_step, all_fit, outcome, outcome_of_both }
+import ./zero_one { is_split, zeros }
 
 // Returns steps that sort the items at the positions from..to.
 pub fn sort_steps(from: Size, to: Size) -> List<Step> {

@@ -1,9 +1,9 @@
 // Draws the inputs of zeros and ones that a check tries when it can't try them all.
 
 import random
-import ./bits { is_zero_one }
 import ./schedules { Job }
 import ./steps { is_in_order }
+import ./zero_one { is_zero_one }
 
 // Any seed would do, but another would change the counterexamples that callers get.
 const seed = 0

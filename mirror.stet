@@ -1,7 +1,7 @@
 // Reflects steps, so that they do to the greatest items what they did to the least.
 
-import ./bits { is_split, is_zero_one, zeros }
 import ./steps { Step, all_fit, outcome }
+import ./zero_one { is_split, is_zero_one, zeros }
 
 // Returns the steps with their positions counted from the other end.
 pub fn mirrored(steps: [Step], length: Size) -> List<Step> {

@@ -5,10 +5,10 @@
 
 part proofs/mistakes
 
-import ./bits { is_right_at, is_split, is_zero_one, sorted_run_is_split, zeros }
 import ./draws { drawn_input }
 import ./schedules { Job }
 import ./steps { Step, after_step, all_fit, is_in_order, outcome }
+import ./zero_one { is_right_at, is_split, is_zero_one, sorted_run_is_split, zeros }
 
 const lanes = 64
 const all_lanes = u64.max_value()

@@ -9,7 +9,6 @@ must terminate
 part filters, proofs/schedules
 
 import ./batcher
-import ./bits { cut, is_right_at, is_zero_one, sorted_run_is_split, zero_one_principle, zeros }
 import ./columns { column, has_width, width_of }
 import ./draws { drawn_input }
 import ./edges
@@ -24,6 +23,7 @@ import ./steps {
 }
 import ./trim
 import ./windows { is_filtered_picture, is_filtered_signal }
+import ./zero_one { cut, is_right_at, is_zero_one, sorted_run_is_split, zero_one_principle, zeros }
 
 pub type Step = steps.Step
 

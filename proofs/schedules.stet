@@ -45,7 +45,7 @@ proof fn bits_come_out_right(schedule: Schedule, input: [u8], position: Int) {
   // The bits come out right as Ints, and cutting those at 1 gives the bits back.
   items = input.map(bit => Int(bit))
   prove schedule.job.allows(items)
-  bits.steps_commute_with_cut(schedule.steps, items, 1)
+  zero_one.steps_commute_with_cut(schedule.steps, items, 1)
   found = outcome(schedule.steps, items)[position]
   prove has_rank(items, found, position)
 }
@@ -70,7 +70,7 @@ proof fn mirror_is_right(schedule: Schedule, original: [Step], length: Size) {
 
   prove every input: List<u8> {
     if is_zero_one(input) and input.size == length {
-      bits.is_split(outcome(schedule.steps, input), 0, length, zeros(input))
+      zero_one.is_split(outcome(schedule.steps, input), 0, length, zeros(input))
     }
   } by {
     mirror.image_sorts(schedule.steps, original, input)
@@ -88,7 +88,7 @@ proof fn merge_is_right(schedule: Schedule, first: RunLength, second: RunLength)
 
   prove every input: List<u8> {
     if schedule.job.allows(input) {
-      bits.is_split(outcome(schedule.steps, input), 0, length, zeros(input))
+      zero_one.is_split(outcome(schedule.steps, input), 0, length, zeros(input))
     }
   } by {
     sorted_run_is_split(input, 0, first)
