@@ -215,7 +215,7 @@ pub fn Schedule.trimmed(self, wanted: [Int]) -> Schedule fails NotAnOutput {
   }
 
   @require_outputs(wanted)
-  is_wanted = marks(wanted, @length())
+  is_wanted = trim.marks(wanted, @length())
 
   // allow(slow-guard): as in `untrimmed`.
   Schedule {
@@ -239,17 +239,6 @@ fn Schedule.has_output(self, position: Int) -> Bool {
   claim result == @outputs.has(position)
 
   @outputs.get(@outputs.partition_point(output => output < position)) == position
-}
-
-// Returns whether each position below the length is one of these.
-fn marks(positions: [Int], length: Size) -> List<Bool> {
-  proved require every position in positions { 0 <= position < length }
-  claim result.size == length
-  claim every position in 0..length { result[position] == positions.has(position) }
-
-  var is_marked = List.filled(length, false)
-  for position in positions { is_marked[position] = true }
-  is_marked
 }
 
 // A schedule was given more or fewer items than it takes.

@@ -35,6 +35,22 @@ pub fn needed_steps(steps: [Step], is_wanted: [Bool]) -> List<Step> {
   kept
 }
 
+// Returns whether each position below the length is one of these.
+pub fn marks(positions: [Int], length: Size) -> List<Bool> {
+  proved require every position in positions { 0 <= position < length }
+  claim result.size == length
+  claim every position in 0..length { result[position] == positions.has(position) }
+
+  var is_marked = List.filled(length, false)
+  for position in positions { is_marked[position] = true }
+  is_marked
+}
+
+// What `marks` has to return, for use in claims.
+pub spec fn marked(positions: [Int], length: Size) -> [Bool] {
+  range_list(0, length).map(position => positions.has(position))
+}
+
 // The steps whose items can reach a wanted position, in their order. This follows each step's items
 // forward, where the code works back from the outputs.
 pub spec fn linked_steps(steps: [Step], is_wanted: [Bool]) -> [Step] {
@@ -51,11 +67,6 @@ spec fn reaches(steps: [Step], position: Int, is_wanted: [Bool]) -> Bool {
   } else {
     reaches(steps[1..], position, is_wanted)
   }
-}
-
-// Whether each position below the length is one of these.
-pub spec fn marked(positions: [Int], length: Size) -> [Bool] {
-  range_list(0, length).map(position => positions.has(position))
 }
 
 // Whether the kept steps leave the same item at each wanted position as all the steps do, for Ints,
