@@ -6,7 +6,7 @@ must be proved
 must not panic
 must terminate
 
-part filters, proofs/schedules
+part calls/building, calls/trimming, calls/filtering, proofs/schedules
 
 import ./batcher
 import ./columns { column, has_width, width_of }
@@ -66,72 +66,6 @@ fn Schedule.untrimmed(job: Job, take steps: List<Step>) -> Schedule {
   Schedule { job, steps, outputs: List.filled_by(job.length(), position => position) }
 }
 
-// Builds a schedule that sorts this many items.
-pub fn sorting(length: Size) -> Schedule {
-  claim result.job == :sort(length) and result.has_every_output() and result.is_right()
-
-  schedule = Schedule.untrimmed(:sort(length), batcher.sort_steps(0, length))
-  proof sort_is_right(schedule, length)
-  schedule
-}
-
-// Builds a schedule that merges a sorted run of `first` items with the sorted run of `second` items
-// that follows it.
-pub fn merging(first: RunLength, second: RunLength) -> Schedule {
-  claim result.job == :merge(first, second) and result.has_every_output() and result.is_right()
-
-  schedule =
-    Schedule.untrimmed(:merge(first, second), batcher.merge_steps(0, first, first + second))
-  proof merge_is_right(schedule, first, second)
-  schedule
-}
-
-// Builds a schedule that leaves the item of each of these ranks at that position, where rank 0 is
-// the least. So `selecting(9, [4])` leaves the median of nine items at position 4.
-pub fn selecting(length: Size, ranks: [Int]) -> Schedule fails NotAnOutput {
-  claim succeeds == every rank in ranks { 0 <= rank < length }
-  claim if succeeds {
-    result.job == :sort(length) and result.has_outputs(ranks) and result.is_right()
-  }
-
-  // A refusal names the first rank that's out of range, and comes before anything is built.
-  claim if fails NotAnOutput(refused) {
-    ranks.first_where(rank => not (0 <= rank < length)) == refused.position
-  }
-
-  claim if fails { sorting never called and Schedule.untrimmed never called }
-
-  // It's the sort or its mirror image, whichever keeps fewer steps when it's trimmed.
-  spec wanted = trim.marked(ranks, length)
-  spec plain_steps = trim.linked_steps(sorting(length).steps, wanted)
-  spec mirror_steps = trim.linked_steps(mirror.mirrored(sorting(length).steps, length), wanted)
-  claim if succeeds {
-    result.steps == if mirror_steps.size < plain_steps.size { mirror_steps } else { plain_steps }
-  }
-
-  for rank in ranks {
-    if not (0 <= rank < length) { fail NotAnOutput { position: rank } }
-  }
-
-  // At most lengths Batcher's sort is lopsided. Of nine items, 8 steps lead to the first position
-  // and 20 to the last. Its mirror image sorts too, and leans the other way.
-  sort = sorting(length)
-  plain = sort.trimmed(ranks)
-  image = sort.mirrored().trimmed(ranks)
-  if image.steps.size < plain.steps.size { image } else { plain }
-}
-
-// Returns the mirror image of a whole sort.
-fn Schedule.mirrored(self) -> Schedule {
-  proved require @job is :sort(length) and batcher.sorts(@steps, 0, length)
-  claim result.job == @job and result.has_every_output() and result.is_right()
-  claim result.steps == mirror.mirrored(@steps, @length())
-
-  image = Schedule.untrimmed(@job, mirror.mirrored(@steps, @length()))
-  proof mirror_is_right(image, @steps, @length())
-  image
-}
-
 // The step at this index names one position twice, or one that the job doesn't have.
 pub data InvalidStep { index: Size, step: Step, length: Size }
 
@@ -177,68 +111,6 @@ Schedule is Shown {
   fn text(self) -> Text {
     @rounds().map(round => round.map(step => "{step.low}:{step.high}").join(" ")).join("\n")
   }
-}
-
-// The position is out of range, or an earlier trim has already given it up.
-pub data NotAnOutput { position: Int }
-
-NotAnOutput is Shown {
-  fn text(self) -> Text { "position {@position} isn't one of the schedule's outputs" }
-}
-
-// Returns a schedule with just the wanted outputs, and without the steps that can't affect them.
-// They may be listed in any order, and more than once.
-pub fn Schedule.trimmed(self, wanted: [Int]) -> Schedule fails NotAnOutput {
-  claim succeeds == every position in wanted { @outputs.has(position) }
-  claim if succeeds { result.job == @job and result.has_outputs(wanted) }
-  claim if succeeds and @is_right() { result.is_right() }
-
-  // A step stays exactly if a chain of later steps links it to a wanted output.
-  claim if succeeds {
-    result.steps == trim.linked_steps(@steps, trim.marked(wanted, @length()))
-  }
-
-  // Every wanted output is unchanged, even if the schedule is a wrong one.
-  claim if succeeds {
-    every items: List<Int> {
-      if items.size == @length() {
-        every position in wanted {
-          outcome(result.steps, items)[position] == outcome(@steps, items)[position]
-        }
-      }
-    }
-  }
-
-  // That holds for bytes and floats too, down to the sign of a zero.
-  claim if succeeds {
-    trim.keeps_outputs(result.steps, @steps, trim.marked(wanted, @length()))
-  }
-
-  @require_outputs(wanted)
-  is_wanted = trim.marks(wanted, @length())
-
-  // allow(slow-guard): as in `untrimmed`.
-  Schedule {
-    job: @job,
-    steps: trim.needed_steps(@steps, is_wanted),
-    outputs: @outputs.filter(position => is_wanted[position]),
-  }
-}
-
-fn Schedule.require_outputs(self, wanted: [Int]) fails NotAnOutput {
-  claim succeeds == every position in wanted { @outputs.has(position) }
-  claim if succeeds { wanted.all(position => 0 <= position < @length()) }
-
-  for position in wanted {
-    // The range is tested too, since a claim can't prove a guard for an importer's type of item.
-    if not (0 <= position < @length() and @has_output(position)) { fail NotAnOutput { position } }
-  }
-}
-
-fn Schedule.has_output(self, position: Int) -> Bool {
-  claim result == @outputs.has(position)
-
-  @outputs.get(@outputs.partition_point(output => output < position)) == position
 }
 
 // A schedule was given more or fewer items than it takes.
