@@ -126,7 +126,7 @@ pub spec fn Schedule.has_right_outputs<T: Any>(
 
 // A right schedule is right for any type that has `<`, so it's right for each column of a table.
 pub proof fn outcome_is_right<T: Ordered>(schedule: Schedule, items: [T]) {
-  require schedule.is_right(), items.size <= 1 << 48
+  require schedule.is_right(), items.size <= Size.max_items()
   claim schedule.has_right_outputs(items, outcome(schedule.steps, items), is_less)
 
   orders.outcome_by_less(schedule.steps, items)

@@ -25,7 +25,7 @@ proof fn bits_are_enough(schedule: Schedule) {
 }
 
 proof fn output_has_rank(schedule: Schedule, items: [Int]) {
-  require schedule.is_right_on_bits(), schedule.job.allows(items), items.size <= 1 << 48
+  require schedule.is_right_on_bits(), schedule.job.allows(items), items.size <= Size.max_items()
   claim every position in schedule.outputs {
     0 <= position < items.size
       and has_rank(items, outcome(schedule.steps, items)[position], position)
@@ -39,7 +39,7 @@ proof fn output_has_rank(schedule: Schedule, items: [Int]) {
 // The converse of `bits_are_enough`, for one input and one output.
 proof fn bits_come_out_right(schedule: Schedule, input: [u8], position: Int) {
   require schedule.is_right(), is_zero_one(input), schedule.job.allows(input)
-  require schedule.outputs.has(position), input.size <= 1 << 48
+  require schedule.outputs.has(position), input.size <= Size.max_items()
   claim is_right_at(schedule.steps, input, position)
 
   // The bits come out right as Ints, and cutting those at 1 gives the bits back.
@@ -100,7 +100,7 @@ proof fn merge_is_right(schedule: Schedule, first: RunLength, second: RunLength)
 }
 
 proof fn right_in_any_order<T: Any>(schedule: Schedule, items: [T], is_before: fn(T, T) -> Bool) {
-  require schedule.is_right(), items.size <= 1 << 48
+  require schedule.is_right(), items.size <= Size.max_items()
   claim schedule.has_right_outputs(items, outcome_by(schedule.steps, items, is_before), is_before)
 
   if schedule.job.allows_by(items, is_before) {
