@@ -1,11 +1,12 @@
 // Applies steps to many inputs at once, which are the columns of a table.
 //
-// Nothing here has a `proved require`. An importer's release would have to prove it from the claims
-// about order, which Stet may not manage for its type of item.
+// Nothing here may have a `proved require`. See `is_valid_step` for why.
 
 part proofs/columns
 
-import ./steps { Step, after_step, all_fit, fits, goes_before, is_less, outcome }
+import ./steps {
+  Step, after_step, all_fit, are_valid_steps, fits, goes_before, is_less, is_valid_step, outcome,
+}
 
 // Every step is taken on this many columns before the next ones are started, so that their items
 // stay in the processor's cache.
@@ -13,9 +14,7 @@ const block_width = 512
 
 // Takes the steps on every column.
 pub simd fn apply<T: Ordered + Plain>(steps: [Step], edit rows: [List<T>], width: Size) {
-  require steps.all(
-    step => step.low < rows.size and step.high < rows.size and step.low != step.high
-  )
+  require are_valid_steps(steps, rows.size)
   require rows.all(row => row.size == width)
   claim took_steps(steps, old rows, rows, width, 0, width)
 
@@ -46,9 +45,7 @@ inline fn apply_to_block<T: Ordered + Plain>(
   to: Size,
 ) {
   spec width = width_of(old rows)
-  require steps.all(
-    step => step.low < rows.size and step.high < rows.size and step.low != step.high
-  )
+  require are_valid_steps(steps, rows.size)
   require from <= to, rows.all(row => row.size == rows[0].size and to <= row.size)
   claim took_steps(steps, old rows, rows, width, from, to)
 
@@ -74,7 +71,7 @@ inline fn apply_to_block<T: Ordered + Plain>(
 
 inline fn take_step<T: Ordered + Plain>(step: Step, edit rows: [List<T>], from: Size, to: Size) {
   spec width = width_of(old rows)
-  require step.low < rows.size, step.high < rows.size, step.low != step.high
+  require is_valid_step(step, rows.size)
   require from <= to, to <= rows[step.low].size, to <= rows[step.high].size
   claim if has_width(old rows, width) { took_step(step, old rows, rows, width, from, to) }
   claim order_pair.calls.size == to - from

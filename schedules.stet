@@ -21,8 +21,8 @@ import ./orders { has_rank_by, is_in_order_by }
 import ./rounds
 import ./sliding
 import ./steps {
-  all_fit, compare_and_select, compare_and_swap, has_rank, is_in_order, is_less, outcome,
-  outcome_by,
+  all_fit, are_valid_steps, compare_and_select, compare_and_swap, has_rank, is_in_order, is_less,
+  is_valid_step, outcome, outcome_by,
 }
 import ./trim
 import ./windows { is_filtered_picture, is_filtered_signal }
@@ -52,10 +52,8 @@ pub type Schedule {
   // put there. The other positions get the other items, in no useful order.
   pub readonly outputs: List<Int>,
 }
-  // This repeats the next claim, since a claim can't prove a guard for an importer's type of item.
-  where steps.all(
-    step => step.low < job.length() and step.high < job.length() and step.low != step.high
-  )
+  // This repeats the next claim, for the reason that's given at `is_valid_step`.
+  where are_valid_steps(steps, job.length())
   claim all_fit(@steps, @job.length())
   claim @job.length() <= Size.max_items()
   claim every position in @outputs { 0 <= position < @job.length() }
@@ -88,9 +86,7 @@ pub fn Schedule.of(job: Job, take steps: List<Step>) -> Schedule fails InvalidSt
 
   length = job.length()
   for index, step in steps {
-    if step.low >= length or step.high >= length or step.low == step.high {
-      fail InvalidStep { index, step, length }
-    }
+    if not is_valid_step(step, length) { fail InvalidStep { index, step, length } }
   }
 
   Schedule.untrimmed(job, steps)

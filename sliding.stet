@@ -5,7 +5,7 @@ part proofs/sliding
 
 import ./columns { column, has_width }
 import ./edges { Edge, Span, item_at, kept_places }
-import ./steps { Step, outcome }
+import ./steps { Step, are_valid_steps, outcome }
 import ./windows {
   Offset, has_items, is_filtered_picture, is_filtered_signal, is_inside, item_in, kept_count,
   kept_in_row, kept_rows, window_at, window_in,
@@ -27,11 +27,7 @@ pub data SignalFilter<T: Ordered + Plain> {
   window: [Int],
   edge: Edge<T>,
   ranks: [Int],
-}
-  where steps.all(
-    step => step.low < window.size and step.high < window.size and step.low != step.high
-  ),
-    ranks.all(rank => 0 <= rank < window.size)
+} where are_valid_steps(steps, window.size), ranks.all(rank => 0 <= rank < window.size)
 
 // Returns a filtered signal for each rank.
 pub fn SignalFilter.run(self) -> List<List<T>> {
@@ -87,9 +83,7 @@ pub data PictureFilter<T: Ordered + Plain> {
   edge: Edge<T>,
   ranks: [Int],
 }
-  where steps.all(
-    step => step.low < window.size and step.high < window.size and step.low != step.high
-  ),
+  where are_valid_steps(steps, window.size),
     ranks.all(rank => 0 <= rank < window.size),
     picture.all(row => row.size == width)
 

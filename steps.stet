@@ -4,9 +4,25 @@
 // Items that tie stay where they are. Either position may be the larger number.
 pub data Step { low: Size, high: Size }
 
+// Whether a step compares two different positions below the length.
+//
+// This and the next function are the compiled forms of `fits` and `all_fit`, which only claims can
+// use. Code that's generic in its items needs them, since an importer's release proves that code
+// again for its own type of item. A claim can't prove a guard there. And a `proved require` would
+// have to be proved from the claims about order, which Stet may not manage for that type, so it
+// could stop the release. So such code gets each fact about a position or a size from a plain
+// `require`, a `where` or a test, even if a claim already says it. test/release.py checks this.
+pub inline fn is_valid_step(step: Step, length: Size) -> Bool {
+  step.low < length and step.high < length and step.low != step.high
+}
+
+pub inline fn are_valid_steps(steps: [Step], length: Size) -> Bool {
+  steps.all(step => is_valid_step(step, length))
+}
+
 // Swaps the step's two items if they're out of order.
 pub inline fn compare_and_swap<T: Any>(step: Step, edit items: [T], is_before: fn(T, T) -> Bool) {
-  require step.low < items.size, step.high < items.size, step.low != step.high
+  require is_valid_step(step, items.size)
   claim identical(items, after_step_by(step, old items, is_before))
 
   if is_before(items[step.high], items[step.low]) { items.swap(step.low, step.high) }
@@ -15,7 +31,7 @@ pub inline fn compare_and_swap<T: Any>(step: Step, edit items: [T], is_before: f
 // Does the same by writing both positions every time. For numbers that takes no branch, and so is
 // about four times as fast on unpredictable data.
 pub inline fn compare_and_select<T: Ordered + Copy>(step: Step, edit items: [T]) {
-  require step.low < items.size, step.high < items.size, step.low != step.high
+  require is_valid_step(step, items.size)
   claim identical(items, after_step(step, old items))
 
   (first, second) = (items[step.low], items[step.high])

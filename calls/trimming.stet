@@ -53,7 +53,7 @@ fn Schedule.require_outputs(self, wanted: [Int]) fails NotAnOutput {
   claim if succeeds { wanted.all(position => 0 <= position < @length()) }
 
   for position in wanted {
-    // The range is tested too, since a claim can't prove a guard for an importer's type of item.
+    // The range is tested too, since the filters rely on it. See `is_valid_step` for why.
     if not (0 <= position < @length() and @has_output(position)) { fail NotAnOutput { position } }
   }
 }
