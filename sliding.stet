@@ -19,7 +19,7 @@ pub const strip_width = 2048
 const shared_items = 1 << 17
 
 // With this many offsets side by side, it pays to copy their items together first.
-const long_run = 7
+const many_side_by_side = 7
 
 pub data SignalFilter<T: Ordered + Plain> {
   steps: [Step],
@@ -30,7 +30,7 @@ pub data SignalFilter<T: Ordered + Plain> {
 } where are_valid_steps(steps, window.size), ranks.all(rank => 0 <= rank < window.size)
 
 // Returns a filtered signal for each rank.
-pub fn SignalFilter.run(self) -> List<List<T>> {
+pub fn SignalFilter.results(self) -> List<List<T>> {
   claim result.size == @ranks.size
   claim every index, rank in @ranks {
     is_filtered_signal(result[index], @steps, @signal, @window, @edge, rank)
@@ -88,7 +88,7 @@ pub data PictureFilter<T: Ordered + Plain> {
     picture.all(row => row.size == width)
 
 // Returns a filtered picture for each rank.
-pub fn PictureFilter.run(self) -> List<List<List<T>>> {
+pub fn PictureFilter.results(self) -> List<List<List<T>>> {
   claim result.size == @ranks.size
   claim every index, rank in @ranks {
     is_filtered_picture(result[index], @steps, @picture, @window, @edge, rank)
@@ -115,7 +115,7 @@ pub fn PictureFilter.run(self) -> List<List<List<T>>> {
     }
 
     band = Span { from, to: min(from + band_height, rows.to) }
-    var bands = @run_band(band, places, edit table)
+    var bands = @band_results(band, places, edit table)
     for index in 0..@ranks.size {
       invariant every other, rank in @ranks {
         end = if other < index { band.to } else { from }
@@ -140,13 +140,13 @@ fn rows_per_band(positions: Size, places: Size) -> Size {
     result * places <= strip_width and positions * (result * places) <= shared_items
   }
 
-  // Each row counts one more place, which leaves room for the wider tile in `copy_run`.
+  // Each row counts one more place, which leaves room for the wider tile in `copy_side_by_side`.
   shared_width = min(strip_width, shared_items / max(positions, 1))
   max(shared_width / (places + 1), 1)
 }
 
-// Does what `run` does, for just these places in just this band of rows.
-fn PictureFilter.run_band(
+// Does what `results` does, for just these places in just this band of rows.
+fn PictureFilter.band_results(
   self,
   band: Span,
   places: Span,
@@ -180,7 +180,7 @@ fn PictureFilter.run_band(
     }
 
     strip = Span { from, to: min(from + strip_width, places.to) }
-    @copy_tiles(band, strip, edit table)
+    @fill_table(band, strip, edit table)
     spec given = table
     columns.apply(@steps, edit table, band.size() * strip.size())
     for index, rank in @ranks {
@@ -202,7 +202,7 @@ fn PictureFilter.run_band(
 
 // A tile is a strip of places in each of a band's rows, which lie end to end in a row of the table.
 // This fills the table with a tile for each of the window's offsets.
-fn PictureFilter.copy_tiles(self, band: Span, strip: Span, edit table: [List<T>]) {
+fn PictureFilter.fill_table(self, band: Span, strip: Span, edit table: [List<T>]) {
   require band.from < band.to <= @picture.size, strip.from < strip.to <= @width
   require band.size() <= strip_width, table.size == @window.size
   claim table.all(tile => tile.size == band.size() * strip.size())
@@ -217,9 +217,9 @@ fn PictureFilter.copy_tiles(self, band: Span, strip: Span, edit table: [List<T>]
       @is_tile(table[done], @window[done], band.from, band.to, strip)
     }
 
-    count = run_size(@window[from..])
-    if count >= long_run {
-      @copy_run(@window[from..from + count], band, strip, edit table[from..from + count])
+    count = count_side_by_side(@window[from..])
+    if count >= many_side_by_side {
+      @copy_side_by_side(@window[from..from + count], band, strip, edit table[from..from + count])
       from += count
     } else {
       @copy_tile(@window[from], band, strip, edit table[from])
@@ -229,7 +229,7 @@ fn PictureFilter.copy_tiles(self, band: Span, strip: Span, edit table: [List<T>]
 }
 
 // Returns how many of these offsets, from the first, lie side by side from left to right.
-fn run_size(offsets: [Offset]) -> Size {
+fn count_side_by_side(offsets: [Offset]) -> Size {
   require offsets.size > 0
   claim 1 <= result <= offsets.size
   claim is_side_by_side(offsets[..result])
@@ -244,26 +244,34 @@ fn run_size(offsets: [Offset]) -> Size {
 
 // Copies the tiles of offsets that lie side by side. They overlap, so they're all cut from one
 // wider tile, and the edge rule is only followed once.
-fn PictureFilter.copy_run(self, run: [Offset], band: Span, strip: Span, edit tiles: [List<T>]) {
+fn PictureFilter.copy_side_by_side(
+  self,
+  offsets: [Offset],
+  band: Span,
+  strip: Span,
+  edit tiles: [List<T>],
+) {
   require band.from < band.to <= @picture.size, strip.from < strip.to <= @width
-  require band.size() <= strip_width, 0 < run.size == tiles.size
+  require band.size() <= strip_width, 0 < offsets.size == tiles.size
   claim tiles.all(tile => tile.size == band.size() * strip.size())
-  claim if is_side_by_side(run) {
-    every i, offset in run { @is_tile(tiles[i], offset, band.from, band.to, strip) }
+  claim if is_side_by_side(offsets) {
+    every i, offset in offsets { @is_tile(tiles[i], offset, band.from, band.to, strip) }
   }
 
-  wide = Span { from: strip.from, to: strip.to + run.size - 1 }
+  wide = Span { from: strip.from, to: strip.to + offsets.size - 1 }
   var whole = List<T>()
   whole.reserve_exact(band.size() * wide.size())
-  @copy_tile(run[0], band, wide, edit whole)
-  for i in 0..run.size {
-    invariant if is_side_by_side(run) {
-      every done in 0..i { @is_tile(tiles[done], run[done], band.from, band.to, strip) }
+  @copy_tile(offsets[0], band, wide, edit whole)
+  for i in 0..offsets.size {
+    invariant if is_side_by_side(offsets) {
+      every done in 0..i {
+        @is_tile(tiles[done], offsets[done], band.from, band.to, strip)
+      }
     }
 
     cut_tile(whole, band.size(), wide.size(), i, strip.size(), edit tiles[i])
-    proof if is_side_by_side(run) {
-      cut_is_tile(self, whole, run[0], tiles[i], run[i], band, wide, strip)
+    proof if is_side_by_side(offsets) {
+      cut_is_tile(self, whole, offsets[0], tiles[i], offsets[i], band, wide, strip)
     }
   }
 }

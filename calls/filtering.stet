@@ -108,7 +108,7 @@ pub fn Schedule.filter_signal_ranks<T: Ordered + Plain>(
   claim if succeeds { columns.order_pair.calls.size == @steps.size * places }
 
   @require_filter(window.size, ranks)
-  sliding.SignalFilter { steps: @steps, signal, window, edge, ranks }.run()
+  sliding.SignalFilter { steps: @steps, signal, window, edge, ranks }.results()
 }
 
 // Does what `filter_signal` does, to a picture. That's a list of equally long rows.
@@ -158,7 +158,7 @@ pub fn Schedule.filter_picture_ranks<T: Ordered + Plain>(
   @require_filter(window.size, ranks)
   width = if picture.is_empty() { 0 } else { picture[0].size }
   if picture.find_where(row => row.size != width) is some(index) { fail UnevenRow { index } }
-  sliding.PictureFilter { steps: @steps, picture, width, window, edge, ranks }.run()
+  sliding.PictureFilter { steps: @steps, picture, width, window, edge, ranks }.results()
 }
 
 // Whether a filter accepts this schedule, with a window of this many offsets and these ranks.
