@@ -1,7 +1,15 @@
 // Slides steps over a signal or a picture. The windows of some of its places are copied into a
-// table, a column for each, and the steps are taken on all of those columns at once.
+// table, a column for each, and the steps are taken on all of those columns at once. The table has
+// a row for each of the window's offsets, so the row at a rank then holds those places' results.
+//
+// The input is taken a piece at a time, so that the table stays small:
+// - A strip is some neighboring places along a signal, or along a picture's rows.
+// - A band is some neighboring rows of a picture that share the table. If the rows are wide, or the
+//   window is large, it's just one row.
+// - A tile is the items at one offset from a strip's places, in each of a band's rows. They lie end
+//   to end, and make up one row of the table. tiles.stet copies them.
 
-part proofs/sliding
+part tiles, proofs/sliding
 
 import ./columns { column, has_width }
 import ./edges { Edge, Span, item_at, kept_places }
@@ -18,9 +26,6 @@ pub const strip_width = 2048
 // processor's cache. A limit in bytes would be better, but a package can't ask for an item's size.
 const shared_items = 1 << 17
 
-// With this many offsets side by side, it pays to copy their items together first.
-const many_side_by_side = 7
-
 pub data SignalFilter<T: Ordered + Plain> {
   steps: [Step],
   signal: [T],
@@ -29,7 +34,7 @@ pub data SignalFilter<T: Ordered + Plain> {
   ranks: [Int],
 } where are_valid_steps(steps, window.size), ranks.all(rank => 0 <= rank < window.size)
 
-// Returns a filtered signal for each rank.
+// Returns a filtered signal for each rank. It works a strip at a time.
 pub fn SignalFilter.results(self) -> List<List<T>> {
   claim result.size == @ranks.size
   claim every index, rank in @ranks {
@@ -87,7 +92,7 @@ pub data PictureFilter<T: Ordered + Plain> {
     ranks.all(rank => 0 <= rank < window.size),
     picture.all(row => row.size == width)
 
-// Returns a filtered picture for each rank.
+// Returns a filtered picture for each rank. It works a band at a time.
 pub fn PictureFilter.results(self) -> List<List<List<T>>> {
   claim result.size == @ranks.size
   claim every index, rank in @ranks {
@@ -133,19 +138,7 @@ pub fn PictureFilter.results(self) -> List<List<List<T>>> {
   filtered
 }
 
-// Narrow rows share the table, since a step costs more to start than to take on a few columns.
-fn rows_per_band(positions: Size, places: Size) -> Size {
-  claim 1 <= result <= strip_width
-  claim if result > 1 {
-    result * places <= strip_width and positions * (result * places) <= shared_items
-  }
-
-  // Each row counts one more place, which leaves room for the wider tile in `copy_side_by_side`.
-  shared_width = min(strip_width, shared_items / max(positions, 1))
-  max(shared_width / (places + 1), 1)
-}
-
-// Does what `results` does, for just these places in just this band of rows.
+// Does what `results` does, for just these places in just this band. It works a strip at a time.
 fn PictureFilter.band_results(
   self,
   band: Span,
@@ -200,152 +193,17 @@ fn PictureFilter.band_results(
   filtered
 }
 
-// A tile is a strip of places in each of a band's rows, which lie end to end in a row of the table.
-// This fills the table with a tile for each of the window's offsets.
-fn PictureFilter.fill_table(self, band: Span, strip: Span, edit table: [List<T>]) {
-  require band.from < band.to <= @picture.size, strip.from < strip.to <= @width
-  require band.size() <= strip_width, table.size == @window.size
-  claim table.all(tile => tile.size == band.size() * strip.size())
-  claim every position, offset in @window {
-    @is_tile(table[position], offset, band.from, band.to, strip)
+// Returns the height of a band. Narrow rows share the table, since a step costs more to start than
+// to take on a few columns.
+fn rows_per_band(positions: Size, places: Size) -> Size {
+  claim 1 <= result <= strip_width
+  claim if result > 1 {
+    result * places <= strip_width and positions * (result * places) <= shared_items
   }
 
-  var from = 0
-  while from < @window.size {
-    // The positions so far have their tiles.
-    invariant every done in 0..from {
-      @is_tile(table[done], @window[done], band.from, band.to, strip)
-    }
-
-    count = count_side_by_side(@window[from..])
-    if count >= many_side_by_side {
-      @copy_side_by_side(@window[from..from + count], band, strip, edit table[from..from + count])
-      from += count
-    } else {
-      @copy_tile(@window[from], band, strip, edit table[from])
-      from += 1
-    }
-  }
-}
-
-// Returns how many of these offsets, from the first, lie side by side from left to right.
-fn count_side_by_side(offsets: [Offset]) -> Size {
-  require offsets.size > 0
-  claim 1 <= result <= offsets.size
-  claim is_side_by_side(offsets[..result])
-
-  first = offsets[0]
-  for i in 1..offsets.size {
-    if offsets[i].down != first.down or first.right.checked_add(i) != offsets[i].right { return i }
-  }
-
-  offsets.size
-}
-
-// Copies the tiles of offsets that lie side by side. They overlap, so they're all cut from one
-// wider tile, and the edge rule is only followed once.
-fn PictureFilter.copy_side_by_side(
-  self,
-  offsets: [Offset],
-  band: Span,
-  strip: Span,
-  edit tiles: [List<T>],
-) {
-  require band.from < band.to <= @picture.size, strip.from < strip.to <= @width
-  require band.size() <= strip_width, 0 < offsets.size == tiles.size
-  claim tiles.all(tile => tile.size == band.size() * strip.size())
-  claim if is_side_by_side(offsets) {
-    every i, offset in offsets { @is_tile(tiles[i], offset, band.from, band.to, strip) }
-  }
-
-  wide = Span { from: strip.from, to: strip.to + offsets.size - 1 }
-  var whole = List<T>()
-  whole.reserve_exact(band.size() * wide.size())
-  @copy_tile(offsets[0], band, wide, edit whole)
-  for i in 0..offsets.size {
-    invariant if is_side_by_side(offsets) {
-      every done in 0..i {
-        @is_tile(tiles[done], offsets[done], band.from, band.to, strip)
-      }
-    }
-
-    cut_tile(whole, band.size(), wide.size(), i, strip.size(), edit tiles[i])
-    proof if is_side_by_side(offsets) {
-      cut_is_tile(self, whole, offsets[0], tiles[i], offsets[i], band, wide, strip)
-    }
-  }
-}
-
-// Replaces a tile with `width` items from each row of a wider one, after skipping some.
-fn cut_tile<T: Plain>(
-  whole: [T],
-  height: Size,
-  whole_width: Size,
-  skipped: Size,
-  width: Size,
-  edit tile: List<T>,
-) {
-  require whole.size == height * whole_width, 0 < width, skipped + width <= whole_width
-  claim tile.size == height * width
-  claim is_cut(tile, whole, whole_width, skipped, width)
-
-  tile.clear()
-  for row in 0..height {
-    start = row * whole_width + skipped
-    tile.extend(whole[start..start + width])
-  }
-}
-
-// Replaces a tile with the items that are at this offset from its places. The strip may go on past
-// the picture's right edge.
-inline fn PictureFilter.copy_tile(
-  self,
-  offset: Offset,
-  band: Span,
-  strip: Span,
-  edit tile: List<T>,
-) {
-  require band.to <= @picture.size, strip.from < strip.to, strip.from < @width
-  claim tile.size == band.size() * strip.size()
-  claim @is_tile(tile, offset, band.from, band.to, strip)
-
-  reaches_outside = not (-band.from <= offset.down <= @picture.size - band.to)
-    or not (-strip.from <= offset.right <= @width - strip.to)
-  if reaches_outside { return @copy_edge_tile(offset, band, strip, edit tile) }
-
-  tile.clear()
-  for row in band.from..band.to {
-    tile.extend(@picture[row + offset.down][strip.from + offset.right..strip.to + offset.right])
-  }
-}
-
-// Does that by the edge rule. This would do for any tile, but costs more to start than a small one
-// does to copy.
-fn PictureFilter.copy_edge_tile(self, offset: Offset, band: Span, strip: Span, edit tile: List<T>) {
-  require band.to <= @picture.size, strip.from < strip.to, strip.from < @width
-  claim tile.size == band.size() * strip.size()
-  claim @is_tile(tile, offset, band.from, band.to, strip)
-
-  tile.clear()
-  for row in band.from..band.to {
-    source = edges.index_read(row, offset.down, @picture.size, @edge)
-    line: [T] = if source is some(index) { @picture[index] } else { [] }
-    edges.append_shifted(line, offset.right, strip.from, strip.to, @edge, edit tile)
-  }
-}
-
-// Appends each row of a tile to one of these rows.
-fn append_tile<T: Plain>(tile: [T], width: Size, edit rows: [List<T>]) {
-  require tile.size == rows.size * width
-  claim every row in 0..rows.size {
-    identical(rows[row], (old rows)[row] + tile[row * width..(row + 1) * width])
-  }
-
-  for row in 0..rows.size {
-    invariant identical(rows[row..], (old rows)[row..])
-
-    rows[row].extend(tile[row * width..(row + 1) * width])
-  }
+  // Each row counts one more place, which leaves room for the wider tile in `copy_side_by_side`.
+  shared_width = min(strip_width, shared_items / max(positions, 1))
+  max(shared_width / (places + 1), 1)
 }
 
 // Returns empty lists that each have room for exactly `size` items, so that none has to grow.
