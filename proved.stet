@@ -7,7 +7,7 @@ import ./columns { column, has_width, width_of }
 import ./edges { kept }
 import ./orders { has_rank_by }
 import ./schedules { Edge, Offset }
-import ./steps { has_rank, is_less, outcome }
+import ./steps { is_less, outcome }
 import ./windows { kept_in_row, kept_rows, window_at, window_in }
 
 pub fn select(given: [Int], rank: Int) -> Int {
@@ -23,7 +23,7 @@ pub fn sort(given: [Int]) -> List<Int> {
   var items = copy given
   schedules.sorting(items.size).apply(edit items)
   prove every rank in 0..items.size { items[rank] == given.sorted()[rank] } by {
-    rank_is_sorted_index(given, given.sorted(), items[rank], rank)
+    rank_is_tied(given, given.sorted(), items[rank], rank, is_less)
   }
 
   items
@@ -37,25 +37,10 @@ pub fn merge(first: [Int], second: [Int]) -> List<Int> {
   var items = copy given
   schedules.merging(first.size, second.size).apply(edit items)
   prove every rank in 0..items.size { items[rank] == given.sorted()[rank] } by {
-    rank_is_sorted_index(given, given.sorted(), items[rank], rank)
+    rank_is_tied(given, given.sorted(), items[rank], rank, is_less)
   }
 
   items
-}
-
-proof fn rank_is_sorted_index(items: [Int], sorted: [Int], value: Int, rank: Int) {
-  require has_rank(items, value, rank), is_permutation(sorted, items), 0 <= rank < sorted.size
-  require every j in 0..sorted.size {
-    every i in 0..j { sorted[i] <= sorted[j] }
-  }
-
-  claim sorted[rank] == value
-
-  if sorted[rank] < value {
-    prove sorted[..rank + 1].count(item => item < value) == rank + 1
-  } else if sorted[rank] > value {
-    prove sorted[rank..].count(item => item <= value) == 0
-  }
 }
 
 // A generic function is only proved for the types that it's called with. So these call it with
