@@ -54,7 +54,7 @@ pub spec fn is_less<T: Exact + Ordered>(a: T, b: T) -> Bool {
 }
 
 // `item != item` means the same, but Stet can't relate that to code for a tuple that holds an array
-// of floats. `nans_go_last`, in proved.stet, checks this against `is_nan`.
+// of floats. end_to_end/nans.stet checks this against `is_nan`.
 spec fn has_nan<T: Exact + Ordered>(item: T) -> Bool { not (item <= item) }
 
 // Whether a step compares two different positions of a list of this length.
