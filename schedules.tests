@@ -144,7 +144,7 @@ test "the least item takes one step for each of the others" {
   expect selecting(length, [0]).steps.size == length - 1
 }
 
-test "so does the greatest" {
+test "the greatest item takes one step for each of the others" {
   length = each(1..40)
   expect selecting(length, [length - 1]).steps.size == length - 1
 }
@@ -343,7 +343,7 @@ fn sorted_runs(length: Size) -> List<List<u8>> {
   List.filled_by(length + 1, zeros => List.filled_by(length, i => u8(Int(i >= zeros))))
 }
 
-fn applied(schedule: Schedule, input: [u8]) -> List<u8> {
+fn output_for_bits(schedule: Schedule, input: [u8]) -> List<u8> {
   var items = copy input
   schedule.apply_with(edit items, (a, b) => a < b)
   items
@@ -352,14 +352,13 @@ fn applied(schedule: Schedule, input: [u8]) -> List<u8> {
 fn expect_honest_check(schedule: Schedule) {
   inputs = zero_one_inputs(schedule.job)
   schedule.check() catch Counterexample(found) {
-    expect inputs.has(found.input) and schedule.outputs.has(found.position)
-    expect found.output == applied(schedule, found.input)
-    expect found.output[found.position] != found.input.sorted()[found.position]
+    expect inputs.has(found.input)
+    expect_real(found, schedule)
     return
   }
 
   for input in inputs {
-    (actual, expected) = (applied(schedule, input), input.sorted())
+    (actual, expected) = (output_for_bits(schedule, input), input.sorted())
     expect schedule.outputs.all(position => actual[position] == expected[position])
   }
 }
@@ -463,7 +462,7 @@ test "a merge's draws are two runs in order, and favor no counts of ones" {
 
 fn expect_real(found: Counterexample, schedule: Schedule) {
   expect found.input.all(item => item <= 1) and schedule.outputs.has(found.position)
-  expect found.output == applied(schedule, found.input)
+  expect found.output == output_for_bits(schedule, found.input)
   expect found.output[found.position] != found.input.sorted()[found.position]
   if schedule.job is :merge(first, _) {
     expect found.input[..first].is_sorted() and found.input[first..].is_sorted()
@@ -522,7 +521,7 @@ test "a million tries miss a real slip in the median of 49" {
   expect damaged.check(tries: 1_000_000) fails TooLarge { max_work: default_max_work }
 
   input = "1111111110101111111011010000001100000001000001001".bytes.map(digit => digit - '0')
-  expect applied(damaged, input)[24] == 0 and input.sorted()[24] == 1
+  expect output_for_bits(damaged, input)[24] == 0 and input.sorted()[24] == 1
 }
 
 test "tries expose a long merge that lacks its last round, with runs that are in order" {
@@ -571,7 +570,7 @@ test "a schedule that's over the limit doesn't pass, even if every try comes out
 fn first_wrong_try(schedule: Schedule, tries: Int) -> Int? {
   for index in 0..tries {
     input = drawn_input(schedule.job, index)
-    (actual, expected) = (applied(schedule, input), input.sorted())
+    (actual, expected) = (output_for_bits(schedule, input), input.sorted())
     if schedule.outputs.any(position => actual[position] != expected[position]) { return index }
   }
 
@@ -652,7 +651,7 @@ type Awkward = Int where 0 <= it < 7
 fn bits_of(items: [F64]) -> List<u64> { items.map(item => item.bits()) }
 
 // Returns the items as `apply` and `apply_to_columns` each leave them.
-fn applied_in_standard_order<T: Ordered + Plain>(schedule: Schedule, given: [T]) -> List<List<T>> {
+fn by_apply_and_columns<T: Ordered + Plain>(schedule: Schedule, given: [T]) -> List<List<T>> {
   var selected = copy given
   schedule.apply(edit selected)
 
@@ -662,30 +661,32 @@ fn applied_in_standard_order<T: Ordered + Plain>(schedule: Schedule, given: [T])
   [selected, rows.map(row => row[0]), rows.map(row => row[66])]
 }
 
-// Returns those, and the items as `apply_with` leaves them.
-fn applied_each_way<T: Ordered + Plain>(schedule: Schedule, given: [T]) -> List<List<T>> {
+// Returns the items as `apply`, `apply_to_columns` and `apply_with` each leave them. The last is
+// given a plain `<`, so this isn't for NaNs.
+fn by_all_three_calls<T: Ordered + Plain>(schedule: Schedule, given: [T]) -> List<List<T>> {
   var swapped = copy given
   schedule.apply_with(edit swapped, (a, b) => a < b)
-  applied_in_standard_order(schedule, given) + [swapped]
+  by_apply_and_columns(schedule, given) + [swapped]
 }
 
 test "two items that tie but differ both stay where they are" {
   given = each([0.0, -0.0], [-0.0, 0.0])
-  for items in applied_each_way(sorting(2), given) { expect bits_of(items) == bits_of(given) }
-  for items in applied_each_way(sorting(2), given.map(F32)) {
+  for items in by_all_three_calls(sorting(2), given) { expect bits_of(items) == bits_of(given) }
+  for items in by_all_three_calls(sorting(2), given.map(F32)) {
     expect bits_of(items.map(F64)) == bits_of(given)
   }
 }
 
-test "so do two records that tie but differ" {
-  for items in applied_each_way(sorting(2), [(7, 0.0), (7, -0.0)]) {
+test "two pairs that tie but differ both stay where they are" {
+  for items in by_all_three_calls(sorting(2), [(7, 0.0), (7, -0.0)]) {
     expect bits_of(items.map(item => item.1)) == bits_of([0.0, -0.0])
   }
 }
 
 fn is_before_with_nans_last(a: F64, b: F64) -> Bool { a < b or (b.is_nan() and not a.is_nan()) }
 
-fn stepped(schedule: Schedule, given: [F64], is_before: fn(F64, F64) -> Bool) -> List<F64> {
+// The plain version of applying a schedule, which takes the steps without the package's help.
+fn plain_apply(schedule: Schedule, given: [F64], is_before: fn(F64, F64) -> Bool) -> List<F64> {
   var items = copy given
   for step in schedule.steps {
     if is_before(items[step.high], items[step.low]) { items.swap(step.low, step.high) }
@@ -700,15 +701,15 @@ test "no steps lose or repeat a float, even among ties and NaNs" (
 ) {
   schedule = arbitrary(:sort(few), pairs)
   given = picks.map(pick => awkward_floats[pick])
-  for items in applied_to_floats(schedule, given) {
+  for items in in_both_float_sizes(schedule, given) {
     expect bits_of(items).sorted() == bits_of(given).sorted()
-    expect bits_of(items) == bits_of(stepped(schedule, given, is_before_with_nans_last))
+    expect bits_of(items) == bits_of(plain_apply(schedule, given, is_before_with_nans_last))
   }
 
   var swapped = copy given
   schedule.apply_with(edit swapped, (a, b) => a < b)
   expect bits_of(swapped).sorted() == bits_of(given).sorted()
-  expect bits_of(swapped) == bits_of(stepped(schedule, given, (a, b) => a < b))
+  expect bits_of(swapped) == bits_of(plain_apply(schedule, given, (a, b) => a < b))
 }
 
 test "apply_with agrees with the standard sort, given an order that puts NaNs last" (
@@ -723,17 +724,17 @@ test "apply_with agrees with the standard sort, given an order that puts NaNs la
 }
 
 // Returns the items as `apply` and `apply_to_columns` leave them, both as F64s and as F32s.
-fn applied_to_floats(schedule: Schedule, given: [F64]) -> List<List<F64>> {
-  narrow = applied_in_standard_order(schedule, given.map(F32))
-  applied_in_standard_order(schedule, given) + narrow.map(items => items.map(F64))
+fn in_both_float_sizes(schedule: Schedule, given: [F64]) -> List<List<F64>> {
+  narrow = by_apply_and_columns(schedule, given.map(F32))
+  by_apply_and_columns(schedule, given) + narrow.map(items => items.map(F64))
 }
 
 fn expect_floats(schedule: Schedule, given: [F64], expected: [F64]) {
-  for items in applied_to_floats(schedule, given) { expect "{items}" == "{expected}" }
+  for items in in_both_float_sizes(schedule, given) { expect "{items}" == "{expected}" }
 }
 
 fn expect_selected(given: [F64], rank: Int, expected: F64) {
-  for items in applied_to_floats(selecting(given.size, [rank]), given) {
+  for items in in_both_float_sizes(selecting(given.size, [rank]), given) {
     expect "{items[rank]}" == "{expected}"
   }
 }
@@ -783,8 +784,8 @@ fn repeated(row: [F64], copies: Size) -> List<F64> {
 
 fn expect_sorted_pairs(given: [(Int, F64)], expected: [(Int, F64)]) {
   schedule = sorting(given.size)
-  for items in applied_in_standard_order(schedule, given) { expect "{items}" == "{expected}" }
-  for items in applied_in_standard_order(schedule, given.map(((key, level)) => (key, F32(level)))) {
+  for items in by_apply_and_columns(schedule, given) { expect "{items}" == "{expected}" }
+  for items in by_apply_and_columns(schedule, given.map(((key, level)) => (key, F32(level)))) {
     expect "{items}" == "{expected}"
   }
 }
@@ -834,7 +835,7 @@ fn expect_standard_order<T: Ordered + Plain, K: Equal>(
   runs = items[..first].sorted() + items[first..].sorted()
   for schedule in right_schedules(first, items.size - first, rank) {
     expect schedule.check() succeeds
-    for actual in applied_in_standard_order(
+    for actual in by_apply_and_columns(
       schedule,
       if schedule.job is :sort(_) { items } else { runs },
     ) {
@@ -853,7 +854,7 @@ test "every kind of schedule orders floats as the standard sort does" (
   expect_standard_order(given.map(F32), first, rank, item => float_key(item))
 }
 
-test "and pairs of floats too, wherever their NaNs are" (
+test "every kind of schedule orders pairs of floats as the standard sort does" (
   picks: [(Awkward, Awkward); few],
   first: Position,
   rank: Position,
@@ -862,7 +863,7 @@ test "and pairs of floats too, wherever their NaNs are" (
   expect_standard_order(given, first, rank, pair_key)
 }
 
-test "and pairs of an Int and an array of floats" (
+test "every kind of schedule orders an Int with an array of floats as the standard sort does" (
   picks: [(Key, Awkward, Awkward); few],
   first: Position,
   rank: Position,
@@ -884,7 +885,7 @@ test "apply orders lists of floats as the standard sort does" (picks: [List<Awkw
 }
 
 test "every way of applying a schedule finds a median of bytes" (given: [u8; 9]) {
-  for items in applied_each_way(selecting(9, [4]), given) { expect items[4] == given.sorted()[4] }
+  for items in by_all_three_calls(selecting(9, [4]), given) { expect items[4] == given.sorted()[4] }
 }
 
 test "a table of the wrong shape is refused, and left as it was" {

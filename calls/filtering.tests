@@ -318,7 +318,7 @@ test "any steps over a small window give what the plain version does" (
   )
 }
 
-test "and so do they over a window that reaches any distance" (
+test "any steps over a window that reaches any distance give what the plain version does" (
   pairs: List<(WindowPosition, WindowPosition)>,
   offsets: [(Reach, Reach); window_size],
   height: Side,
@@ -343,7 +343,7 @@ test "no place is missed or misread where one strip of a long row meets the next
   expect_plain_results(sorting(3), random_picture(2, width, 2), window, [2, 0])
 }
 
-test "nor where one band of a narrow picture's rows meets the next" {
+test "no place is missed or misread where one band of a narrow picture's rows meets the next" {
   width = each(1, 7, sliding.strip_width / 2)
   height = sliding.strip_width / width + each(0, 1, 5)
   window = offsets_of([(-1, 0), (0, min(width - 1, 2)), (2, 0)])
@@ -351,7 +351,7 @@ test "nor where one band of a narrow picture's rows meets the next" {
 }
 
 // With 400 positions, the table has room for about 327 columns.
-test "nor where a large window leaves room for fewer rows in a band" {
+test "no place is missed or misread where a large window leaves room for fewer rows in a band" {
   (height, width) = each((45, 21), (4, 162), (3, 163), (2, 330))
   least = Schedule.of(:sort(400), List.filled_by(399, i => Step { low: 0, high: i + 1 }))
   expect_plain_results(least, random_picture(height, width, 4), centered_rectangle(20, 20), [0])
@@ -381,12 +381,12 @@ test "offsets that lie side by side give what the plain version does" (
   expect_plain_windows(random_picture(height / 2, width, seed), window)
 }
 
-test "and so do they at the greatest Int, which the least doesn't follow" {
+test "the least Int isn't read as the offset that lies beside the greatest" {
   first = Int.max_value() - each(3, 7, 15)
   window = List.filled_by(16, i => Offset { down: 1, right: first +% i })
   expect_plain_windows(random_picture(3, each(1, 6), 5), window)
 }
 
-test "and where one strip meets the next" {
+test "offsets that lie side by side are read rightly where one strip meets the next" {
   expect_plain_windows(random_picture(1, sliding.strip_width + 9, 6), centered_rectangle(1, 7))
 }
