@@ -1,6 +1,5 @@
 import random
-
-fn steps_of(pairs: [(Size, Size)]) -> List<Step> { pairs.map(((low, high)) => Step { low, high }) }
+import ./helpers { Key, Position, arbitrary, bits_of, few, steps_of, zero_one_inputs }
 
 fn sort_of_three() -> Schedule { Schedule.of(:sort(3), steps_of([(0, 1), (1, 2), (0, 1)])) }
 
@@ -98,9 +97,6 @@ test "a merge doesn't refuse runs that aren't in order" {
   expect items == [2, 1, 3, 4]
 }
 
-// With only three keys most items tie, and the tags tell those apart.
-type Key = Int where 0 <= it < 3
-
 fn is_key_greater(a: (Key, Text), b: (Key, Text)) -> Bool { a.0 > b.0 }
 
 test "built schedules follow the caller's order, and keep items that tie in it" (
@@ -190,17 +186,6 @@ test "a wrong schedule that's trimmed to no positions has no steps, and passes i
   nothing = Schedule.of(:sort(3), steps_of([(1, 0)])).trimmed([])
   expect nothing.steps.is_empty() and nothing.outputs.is_empty()
   expect nothing.check() succeeds
-}
-
-// Generated schedules have few positions, so that their steps often overlap.
-const few = 7
-
-type Position = Int where 0 <= it < few
-
-// Makes a schedule of whichever pairs are valid steps. It seldom does its job.
-fn arbitrary(job: Job, pairs: [(Position, Position)]) -> Schedule {
-  steps = pairs.map(((low, high)) => Step { low, high })
-  Schedule.of(job, steps.filter(s => s.low != s.high and max(s.low, s.high) < job.length()))
 }
 
 test "trimming any steps leaves the wanted outputs unchanged" (
@@ -329,19 +314,6 @@ test "the default limit allows a sort of 32 items" {
 }
 
 // The plain version of a check, which tries one input at a time against the standard sort.
-
-fn zero_one_inputs(job: Job) -> List<List<u8>> {
-  match job {
-    :sort(length) => List.filled_by(1 << length, n => List.filled_by(length, i => u8((n >> i) & 1)))
-    :merge(first, second) => {
-      sorted_runs(first).flat_map(run => sorted_runs(second).map(other => run + other))
-    }
-  }
-}
-
-fn sorted_runs(length: Size) -> List<List<u8>> {
-  List.filled_by(length + 1, zeros => List.filled_by(length, i => u8(Int(i >= zeros))))
-}
 
 fn output_for_bits(schedule: Schedule, input: [u8]) -> List<u8> {
   var items = copy input
@@ -647,8 +619,6 @@ const infinity = F64.infinity()
 const awkward_floats = [0.0, -0.0, 1.0, -1.0, nan, infinity, -infinity]
 
 type Awkward = Int where 0 <= it < 7
-
-fn bits_of(items: [F64]) -> List<u64> { items.map(item => item.bits()) }
 
 // Returns the items as `apply` and `apply_to_columns` each leave them.
 fn by_apply_and_columns<T: Ordered + Plain>(schedule: Schedule, given: [T]) -> List<List<T>> {

@@ -1,4 +1,5 @@
 import random
+import ../helpers { Position, arbitrary, bits_of }
 
 const signal_s: List<Int> = [4, 9, 2, 8, 3]
 
@@ -66,7 +67,7 @@ test "a filter takes pairs, and puts one that contains a NaN last" {
   expect "{medians(signal, 3, :fill((0, 0.0)))}" == "{[(3, 1.0), (3, 1.0), (2, 0.5)]}"
 }
 
-fn bits_in(lines: [List<F64>]) -> List<List<u64>> { lines.map(line => line.map(x => x.bits())) }
+fn bits_in(lines: [List<F64>]) -> List<List<u64>> { lines.map(line => bits_of(line)) }
 
 test "a filter keeps the sign of a zero, in both sizes of float" {
   zeros = [0.0, -0.0, 0.0]
@@ -296,11 +297,8 @@ fn Reach.offset(self) -> Int {
   }
 }
 
-// Makes a schedule of whichever pairs are valid steps. It seldom sorts.
-fn any_steps(pairs: [(WindowPosition, WindowPosition)]) -> Schedule {
-  steps = pairs.map(((low, high)) => Step { low, high })
-  Schedule.of(:sort(window_size), steps.filter(step => step.low != step.high))
-}
+// Pairs are drawn from just the window's positions, so that `arbitrary` has few to leave out.
+fn widened(pair: (WindowPosition, WindowPosition)) -> (Position, Position) { (pair.0, pair.1) }
 
 test "any steps over a small window give what the plain version does" (
   pairs: List<(WindowPosition, WindowPosition)>,
@@ -311,7 +309,7 @@ test "any steps over a small window give what the plain version does" (
   seed: u8,
 ) {
   expect_plain_results(
-    any_steps(pairs),
+    arbitrary(:sort(window_size), pairs.map(widened)),
     random_picture(height, width, seed),
     offsets.map(((down, right)) => Offset { down, right }),
     ranks.map(rank => Int(rank)),
@@ -326,14 +324,19 @@ test "any steps over a window that reaches any distance give what the plain vers
   seed: u8,
 ) {
   window = offsets.map(((down, right)) => Offset { down: down.offset(), right: right.offset() })
-  expect_plain_results(any_steps(pairs), random_picture(height, width, seed), window, [0, 1, 2, 3])
+  expect_plain_results(
+    arbitrary(:sort(window_size), pairs.map(widened)),
+    random_picture(height, width, seed),
+    window,
+    [0, 1, 2, 3],
+  )
 }
 
 test "the farthest offsets in both directions give what the plain version does" {
   (least, greatest) = (Int.min_value(), Int.max_value())
   window = offsets_of([(least, greatest), (greatest, least), (0, least), (greatest, 0)])
   picture = random_picture(each(1, 2, 4), each(1, 2, 6), 1)
-  expect_plain_results(any_steps([]), picture, window, [0, 1, 2, 3])
+  expect_plain_results(arbitrary(:sort(window_size), []), picture, window, [0, 1, 2, 3])
 }
 
 test "no place is missed or misread where one strip of a long row meets the next" {
