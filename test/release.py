@@ -3,10 +3,11 @@
 
 An importer's release proves some things again for its own types, which `stet prove` here can't see.
 """
-import subprocess
 import sys
 import tempfile
 from pathlib import Path
+
+from harness import run
 
 PAIRS = """import local/schedules
 
@@ -96,23 +97,15 @@ def program_for(types, must=""):
     return f"{must}\n{EVERY_CALL}\nfn main() {{\n{calls}}}\n", "0 0\n" * len(types)
 
 
-def run(folder, *command):
-    done = subprocess.run(command, cwd=folder, capture_output=True, text=True, timeout=600)
-    if done.returncode != 0:
-        sys.exit(f"{' '.join(command)} failed:\n{done.stdout}{done.stderr}")
-
-    return done.stdout
-
-
 def expect_release(source, answers):
     with tempfile.TemporaryDirectory() as temporary:
         folder = Path(temporary)
         (folder / "package.stet").write_text(Path("package.stet").read_text())
         (folder / "src").mkdir()
         (folder / "src/main.stet").write_text(source)
-        run(folder, "stet", "add", str(Path.cwd()), "local/schedules")
-        run(folder, "stet", "release")
-        printed = run(folder, "out/main")
+        run(folder, "stet", "add", Path.cwd(), "local/schedules", timeout=600)
+        run(folder, "stet", "release", timeout=600)
+        printed = run(folder, "out/main").stdout
 
     if printed != answers:
         sys.exit(f"the released program's answers are wrong:\n{printed}")

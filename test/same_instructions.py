@@ -5,15 +5,11 @@ The claims count calls of the functions that take a step, so they can't see a ba
 decides something elsewhere. That would change how many instructions run, which valgrind counts
 exactly. The medians are checked too, since the tests in Stet don't run the vector code.
 """
-import os
 import random
-import re
-import shutil
 import statistics
-import subprocess
 import sys
-import tempfile
-from pathlib import Path
+
+from harness import built_probe, count_instructions, skip_without_valgrind
 
 WIDTH = 1100  # Two whole blocks of columns, and part of a third.
 SIZE = 9 * WIDTH
@@ -31,32 +27,23 @@ SIGNALS = {
 }
 
 
-def count_instructions(folder, name, signal):
+def instructions_for(probe, name, signal):
+    folder = probe.parent
     (folder / "signal").write_bytes(bytes(signal))
     (folder / "medians").unlink(missing_ok=True)
-    run = subprocess.run(
-        ["valgrind", "--tool=callgrind", "--callgrind-out-file=profile", "./probe"],
-        cwd=folder, capture_output=True, text=True, timeout=120,
-    )
-    if run.returncode != 0:
-        sys.exit(f"the probe failed on {name}:\n{run.stderr}")
+    instructions, _ = count_instructions(probe)
 
     # There are four types of item. Each is applied in two ways, and filtered in twelve.
     medians = bytes(statistics.median(signal[column::WIDTH]) for column in range(WIDTH))
     if (folder / "medians").read_bytes() != medians * 4 * (2 + 12):
         sys.exit(f"the medians are wrong on {name}")
 
-    return int(re.search(r"Collected : (\d+)", run.stderr)[1])
+    return instructions
 
 
-if not shutil.which("valgrind"):
-    Path(os.environ["SKIP_FILE"]).write_text("valgrind isn't installed")
-    sys.exit()
-
-with tempfile.TemporaryDirectory() as temporary:
-    folder = Path(temporary)
-    subprocess.run(["stet", "build", "probe/main.stet", "-o", folder / "probe"], check=True)
-    counts = {name: count_instructions(folder, name, signal) for name, signal in SIGNALS.items()}
+skip_without_valgrind()
+with built_probe("same_instructions") as probe:
+    counts = {name: instructions_for(probe, name, signal) for name, signal in SIGNALS.items()}
 
 if len(set(counts.values())) != 1:
     sys.exit(f"the instruction counts differ: {counts}")
