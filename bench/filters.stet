@@ -1,6 +1,7 @@
 // Times median filters over twelve million items, beside filling a table by hand for each row.
 import random
-import ../schedules { Edge, Offset, Schedule }
+import ../probe/by_hand
+import ../schedules { Edge, Offset }
 
 const items = 12_000_000
 
@@ -15,27 +16,6 @@ fn time<E>(work: fn() -> Size fails E) -> Text fails E {
   "{times.sorted()[0].ms()} ms"
 }
 
-// This leaves out the edges, as `:inside` does.
-pub fn by_hand<T: Ordered + Plain>(
-  schedule: Schedule,
-  picture: [List<T>],
-  side: Size,
-  rank: Int,
-) -> List<List<T>> {
-  width = picture[0].size - side + 1
-  var table = List.filled(side * side, List.filled(width, picture[0][0]))
-  List.filled_by(picture.size - side + 1, top => {
-    for down in 0..side {
-      for right in 0..side {
-        table[down * side + right].copy_from(picture[top + down][right..right + width])
-      }
-    }
-
-    schedule.apply_to_columns(edit table)
-    copy table[rank]
-  })
-}
-
 fn time_picture<T: Ordered + Plain>(kind: Str, signal: [T], width: Size, side: Size) {
   picture = signal.chunks(width).map(row => copy row)
   rank = side * side / 2
@@ -47,7 +27,7 @@ fn time_picture<T: Ordered + Plain>(kind: Str, signal: [T], width: Size, side: S
   })
 
   Console.print("{kind}, {width} wide, {side} by {side}")
-  Console.print("  by hand: {time(() => by_hand(median, picture, side, rank).size)}")
+  Console.print("  by hand: {time(() => by_hand.filter_picture(median, picture, side, rank).size)}")
   for (name, window, edge) in [
     ("nearest", square[..], Edge<T>.nearest),
     ("mirror", square[..], Edge<T>.mirror),

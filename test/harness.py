@@ -46,7 +46,7 @@ def count_instructions(probe, *args):
     return int(re.search(r"Collected : (\d+)", done.stderr)[1]), done.stdout
 
 
-def skip_without_valgrind(reason="valgrind isn't installed"):
+def skip_without_valgrind():
     if not shutil.which("valgrind"):
-        Path(os.environ["SKIP_FILE"]).write_text(reason)
+        Path(os.environ["SKIP_FILE"]).write_text("valgrind isn't installed")
         sys.exit()
