@@ -16,10 +16,12 @@ README.md gives the rest.
 - A merge's run can't be longer than a list can be, which is 2^48 items. Its type, `RunLength`, says so.
 - A step has to name two different positions that its job has. `low` may be the later one.
 - Wanted outputs may be listed in any order, more than once or not at all. One that's out of range is refused, and so is one that an earlier trim gave up.
+- A selection takes as many steps for ranks at the top as for those at the bottom.
 - A step that's linked to a wanted output survives a trim, even if the output would be the same without it.
 - The inputs that a check draws depend only on the job, so more tries never change a counterexample that fewer found.
 - If no try comes out wrong, the check fails with the same `TooLarge` and text as with no tries.
 - A filter refuses a window of the wrong length, a rank that isn't an output, a merging schedule and a picture with uneven rows, even if the input is empty or no rank is wanted. If several are wrong, it names the first in that order.
 - A schedule is a merging one if its job is `:merge`, even if it's hand-written or one of its runs is empty.
+- A filter's table has a row for each position, and at most 2,048 columns.
 - A picture whose rows are empty keeps them, except with `:inside`, which drops them.
 - A centered run or rectangle with a side of 0 has no offsets.
